@@ -1,0 +1,49 @@
+// The clock's eight bells, and tunes for them.
+
+pub const max_notes = 16
+
+// What one step of a tune or of the barrel holds. A rest is a step with no pin. `semitones` counts
+// up from the lowest bell.
+pub table Note | letter: Str | semitones: Int? {
+  rest         | "-"         | none
+  c            | "C"         | 0
+  d            | "D"         | 2
+  e            | "E"         | 4
+  f            | "F"         | 5
+  g            | "G"         | 7
+  a            | "A"         | 9
+  b            | "B"         | 11
+  high_c       | "C'"        | 12
+}
+
+// The notes that ring, from the lowest to the highest.
+pub const bells: List<Note> = Note.all.filter(note => note != :rest)
+
+pub type Tune = List<Note> where it.size <= max_notes
+
+pub type Misspelling = not_a_bell(Char) | too_long(Int)
+
+pub fn spell(notes: [Note]) -> Text { notes.map(note => note.letter).join(" ") }
+
+// Reads what `spell` writes. Letters can be in either case, and spaces and commas are optional.
+pub fn read_tune(text: Str) -> Tune fails Misspelling {
+  var notes = List<Note>()
+  for char in text.upper_ascii().chars {
+    if char.is_space() or char == ',' { continue }
+
+    // A phone's keyboard types a curly apostrophe.
+    if char is '\'' | '’' | '′' and notes.last() == :c {
+      notes[notes.size - 1] = :high_c
+    } else {
+      note = Note.all.first_where(note => note.letter == "{char}")
+      notes.push(note else fail Misspelling.not_a_bell(char))
+    }
+  }
+
+  Tune.of(notes) else fail Misspelling.too_long(notes.size)
+}
+
+// For tunes that are written in the source, where a misspelling is a bug.
+pub fn tune(text: Str) -> Tune {
+  read_tune(text) catch _ { panic("the tune is misspelled") }
+}

@@ -1,0 +1,10 @@
+expect spell([:c, :rest, :high_c]) == "C - C'"
+expect read_tune("c’e, g -C'") == [:high_c, :e, :g, :rest, :high_c]
+expect read_tune(" ") == []
+expect read_tune("C H") fails :not_a_bell('H')
+expect read_tune("D'") fails :not_a_bell('\'')
+expect read_tune("C''") fails :not_a_bell('\'')
+expect read_tune("C".repeat(16)).size == 16
+expect read_tune("C".repeat(17)) fails :too_long(17)
+
+test "a tune reads back as it was spelled" (notes: Tune) { expect read_tune(spell(notes)) == notes }
