@@ -1,0 +1,44 @@
+import ./notes { spell, tune }
+
+expect apply(:change(1, :g), tune("C D E")) == tune("C G E")
+expect apply(:remove(0), tune("C D E")) == tune("D E")
+expect apply(:insert(3, :g), tune("C D E")) == tune("C D E G")
+expect apply(:change(3, :g), tune("C D E")) is none
+expect apply(:insert(0, :g), tune("C".repeat(16))) is none
+
+fn advice(spelled: [Str]) -> List<(Size, Text, Size)> {
+  suggest(spelled.map(tune)).map(found => (found.index, spell(found.edited), found.saves))
+}
+
+expect advice([]) == []
+expect advice(["C"]) == []
+
+test "a changed note can put one tune inside another" {
+  expect advice(["C D E F G A", "D E B G"]) == [(0, "C D E B G A", 4), (1, "D E F G", 4)]
+}
+
+test "so can a note that's removed or added" {
+  found = advice(["C D E F G A", "D E B F G"])
+  expect found == [(1, "D E F G", 5), (0, "C D E B F G A", 4)]
+}
+
+test "a tie goes to the smallest move in pitch" {
+  expect advice(["C D E F G", "A"]).has((1, "G", 1))
+}
+
+test "a chime is never silenced to save room" {
+  expect advice(["C - D", "G"]).has((1, "D", 1))
+  expect advice(["G -"]) == [(0, "G G", 1)]
+}
+
+type ShortTune = List<Note> where it.size <= 5
+type FewTunes = List<ShortTune> where it.size <= 4
+
+test "making a suggested edit saves what it said" (few: FewTunes) {
+  tunes: Tunes = few.map(notes => notes.list())
+  for found in suggest(tunes) {
+    var after = copy tunes
+    after[found.index] = apply(found.change, tunes[found.index]) else panic("it should apply")
+    expect Barrel(tunes).size() - Barrel(after).size() == found.saves
+  }
+}
