@@ -39,15 +39,15 @@ pub fn can_follow(first: [Note], next: [Note], steps: Size) -> Bool {
 }
 
 // The fewest steps from the start of `first` to a later start of `next`.
-pub fn gap(first: [Note], next: [Note]) -> Size {
+pub fn gap(first: Tune, next: Tune) -> u8 {
   claim can_follow(first, next, result) and (result > 0 or first.is_empty())
   claim every steps in 1..result { not can_follow(first, next, steps) }
 
   for steps in 1..first.size {
-    if can_follow(first, next, steps) { return steps }
+    if can_follow(first, next, steps) { return u8(steps) }
   }
 
-  first.size
+  u8(first.size)
 }
 
 // The tunes that need room of their own, longest first. Every other tune is empty, or is inside
