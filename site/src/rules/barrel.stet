@@ -1,39 +1,90 @@
 // Pins tunes on the smallest barrel that can play them all.
+part proofs/barrel
+
 import ./notes { Note, Tune }
-import ./overlap { find_inside, gap, hosts_among }
-import ./route { Visit }
+import ./overlap { are_hosts, find_inside, gap, hosts_among, is_inside }
+import ./route { Gaps, Visit }
 
 pub const max_tunes = route.max_stops
 
 pub type Tunes = List<Tune> where it.size <= max_tunes
 
+// Whether these pins, read from `start` and on round the seam, are exactly the tune.
+pub spec fn plays(pins: [Note], start: Int, tune: [Note]) -> Bool {
+  start >= 0
+    and every i in 0..tune.size { pins.size > 0 and pins[(start + i) % pins.size] == tune[i] }
+}
+
 // `pins` has what's at each step, from the seam round to the seam. `starts` has each tune's start
 // mark, which is 0 for a tune that has no notes.
 pub type Barrel { pub readonly pins: List<Note>, pub readonly starts: List<Size> }
+  claim every start in @starts { start == 0 or start < @pins.size }
 
 pub fn Barrel.new(tunes: Tunes) -> Barrel {
+  // Reading from each tune's start mark reproduces it exactly.
+  claim result.starts.size == tunes.size
+  claim every i, tune in tunes { plays(result.pins, result.starts[i], tune) }
+  claim result.pins.size == steps_needed(tunes)
+  claim never panics
+  claim terminates
+
   hosts = hosts_among(tunes)
   if hosts.is_empty() { return Barrel { pins: [], starts: tunes.map(_ => 0) } }
 
-  trip = route.shortest_trip(hosts.map(first => hosts.map(next => gap(first, next))))
+  trip = route.shortest_trip(gaps_between(hosts))
   pins = pins_along(trip, hosts)
-  starts: List<Size> = tunes.map(tune => place_of(tune, trip, hosts) % pins.size)
+  proof hosts_play(pins, trip, hosts)
+  var starts = List<Size>()
+  for tune in tunes { starts.push(start_of(tune, pins, trip, hosts)) }
   Barrel { pins, starts }
+}
+
+// The size of the tunes' barrel, without the work of pinning it.
+pub fn steps_needed(tunes: Tunes) -> Size {
+  claim never panics
+  claim terminates
+
+  hosts = hosts_among(tunes)
+  if hosts.is_empty() { 0 } else { route.shortest_length(gaps_between(hosts)) }
+}
+
+fn gaps_between(hosts: [Tune]) -> Gaps {
+  claim are_gaps(result, hosts)
+
+  hosts.map(first => hosts.map(next => gap(first, next)))
 }
 
 // Each host is pinned only as far as the start of the next one, which supplies the rest of it.
 fn pins_along(trip: [Visit], hosts: [Tune]) -> List<Note> {
+  proved require is_chain(trip, hosts)
+  claim is_pinned(result, trip, hosts, trip.size - 1)
+
   var pins = List<Note>()
-  for i in 1..trip.size {
-    pins.extend(hosts[trip[i - 1].stop][..trip[i].place - trip[i - 1].place])
+  for i in 0..trip.size - 1 {
+    invariant is_pinned(pins, trip, hosts, i)
+
+    pins.extend(hosts[trip[i].stop][..trip[i + 1].place - trip[i].place])
   }
 
   pins
 }
 
-fn place_of(tune: Tune, trip: [Visit], hosts: [Tune]) -> Size {
+fn start_of(tune: Tune, pins: [Note], trip: [Visit], hosts: [Tune]) -> Size {
+  proved require every visit in trip {
+    visit.stop < hosts.size
+      and visit.place <= pins.size
+      and plays(pins, visit.place, hosts[visit.stop])
+  }
+
+  proved require tune.is_empty() or any visit in trip { is_inside(tune, hosts[visit.stop]) }
+  claim plays(pins, result, tune) and (result == 0 or result < pins.size)
+  claim never panics
+
+  if tune.is_empty() { return 0 }
   for visit in trip {
-    if find_inside(tune, hosts[visit.stop]) is some(offset) { return visit.place + offset }
+    offset = find_inside(tune, hosts[visit.stop]) else continue
+    proof part_plays(pins, visit.place, hosts[visit.stop], tune, offset)
+    return (visit.place + offset) % pins.size
   }
 
   panic("every tune is inside a host")
@@ -46,6 +97,7 @@ pub fn Barrel.size(self) -> Size { @pins.size }
 // the seam more than once.
 pub fn Barrel.read(self, start: Size, count: Size) -> List<Note> {
   require count == 0 or @size() > 0
+  claim result.size == count and plays(@pins, start, result)
 
   List.filled_by(count, i => @pins[(start + i) % @pins.size])
 }

@@ -50,11 +50,37 @@ pub fn gap(first: Tune, next: Tune) -> u8 {
   u8(first.size)
 }
 
+// Whether every tune with notes is inside a host, and the hosts are tunes that aren't inside each
+// other.
+pub spec fn are_hosts(hosts: [Tune], tunes: [Tune]) -> Bool {
+  hosts.size <= tunes.size
+    and every host in hosts { not host.is_empty() and tunes.has(host) }
+    and every tune in tunes {
+      tune.is_empty() or any host in hosts { is_inside(tune, host) }
+    }
+    and every i, part in hosts {
+      every j, whole in hosts { i == j or not is_inside(part, whole) }
+    }
+}
+
 // The tunes that need room of their own, longest first. Every other tune is empty, or is inside
 // one of these.
 pub fn hosts_among(tunes: [Tune]) -> List<Tune> {
+  claim are_hosts(result, tunes)
+
+  longest_first = tunes.sorted_by(tune => -tune.size)
   var hosts = List<Tune>()
-  for tune in tunes.sorted_by(tune => -tune.size) {
+  for done, tune in longest_first {
+    invariant are_hosts(hosts, longest_first[..done])
+    invariant every host in hosts {
+      every later in longest_first[done..] { later.size <= host.size }
+    }
+
+    prove agrees(tune, tune.size, tune, 0)
+    prove every host in hosts {
+      if is_inside(host, tune) { agrees(tune, tune.size, host, 0) }
+    }
+
     if not tune.is_empty() and not hosts.any(host => is_inside(tune, host)) { hosts.push(tune) }
   }
 
