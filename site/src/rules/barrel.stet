@@ -1,5 +1,6 @@
 // Pins tunes on the smallest barrel that can play them all.
 part proofs/barrel
+part proofs/smallest
 
 import ./notes { Note, Tune }
 import ./overlap { are_hosts, find_inside, gap, hosts_among, is_inside }
@@ -46,6 +47,39 @@ pub fn steps_needed(tunes: Tunes) -> Size {
 
   hosts = hosts_among(tunes)
   if hosts.is_empty() { 0 } else { route.shortest_length(gaps_between(hosts)) }
+}
+
+// Whether each of the tunes can be read from somewhere on these pins.
+pub spec fn carries(pins: [Note], tunes: [Tune]) -> Bool {
+  every tune in tunes {
+    tune.is_empty() or any start in 0..pins.size { plays(pins, start, tune) }
+  }
+}
+
+// However else the tunes might be pinned, it takes at least as many steps.
+pub proof fn no_barrel_is_smaller(tunes: Tunes, pins: [Note]) {
+  require carries(pins, tunes)
+  claim steps_needed(tunes) <= pins.size
+
+  hosts = hosts_among(tunes)
+  if not hosts.is_empty() { hosts_need_room(hosts, gaps_between(hosts), pins) }
+}
+
+// A tune that's inside another takes no extra room, wherever it's listed.
+pub proof fn contained_tune_is_free(tunes: Tunes, more: Tunes, part: Tune, at: Size) {
+  require at <= tunes.size and more == tunes[..at] + [part] + tunes[at..]
+  require any whole in tunes { is_inside(part, whole) }
+  require Barrel(tunes) returns _ and Barrel(more) returns _
+  claim Barrel(more).size() == Barrel(tunes).size()
+
+  prove every tune in tunes { more.has(tune) }
+  prove every tune in more { tune == part or tunes.has(tune) }
+  prove every tune in tunes {
+    overlap.agrees(tune, tune.size, tune, 0) and is_inside(tune, tune)
+  }
+
+  parts_need_no_more(more, tunes)
+  parts_need_no_more(tunes, more)
 }
 
 fn gaps_between(hosts: [Tune]) -> Gaps {
