@@ -1,14 +1,38 @@
 // Single-note edits, and the search for those that save the most room.
-import ./barrel { Barrel, Tunes }
+import ./barrel { Tunes, steps_needed }
 import ./notes { Note, Tune, max_notes }
 
 pub type Edit = change(at: Size, note: Note) | remove(at: Size) | insert(at: Size, note: Note)
+
+pub fn Edit.position(self) -> Size {
+  match self {
+    :change(at, _) | :remove(at) | :insert(at, _) => at
+  }
+}
 
 // `index` says which tune to edit, and `edited` is what it becomes.
 pub data Suggestion { index: Size, change: Edit, edited: Tune, saves: Size }
 
 // It's none if the edit falls outside the tune, or would make it too long.
 pub fn apply(change: Edit, tune: Tune) -> Tune? {
+  claim match change {
+    :change(at, note) => if at >= tune.size {
+      result is none
+    } else {
+      result is some(edited) and edited == tune[..at] + [note] + tune[at + 1..]
+    }
+    :remove(at) => if at >= tune.size {
+      result is none
+    } else {
+      result is some(edited) and edited == tune[..at] + tune[at + 1..]
+    }
+    :insert(at, note) => if at > tune.size or tune.size == max_notes {
+      result is none
+    } else {
+      result is some(edited) and edited == tune[..at] + [note] + tune[at..]
+    }
+  }
+
   var notes: List<Note> = tune
   match change {
     :change(at, note) if at < tune.size => notes[at] = note
@@ -22,16 +46,45 @@ pub fn apply(change: Edit, tune: Tune) -> Tune? {
 
 pub fn is_audible(tune: [Note]) -> Bool { tune.any(note => note != :rest) }
 
-// The size of the barrel if one of the tunes were replaced.
-pub fn size_with(tunes: Tunes, index: Size, tune: Tune) -> Size {
+pub fn replaced(tunes: Tunes, index: Size, tune: Tune) -> Tunes {
   require index < tunes.size
+  claim result == tunes[..index] + [tune] + tunes[index + 1..]
 
   var changed = copy tunes
   changed[index] = tune
-  Barrel(changed).size()
+  changed
+}
+
+pub spec fn steps_saved(tunes: Tunes, index: Size, edited: Tune) -> Int {
+  require index < tunes.size
+
+  steps_needed(tunes) - steps_needed(replaced(tunes, index, edited))
+}
+
+// Whether the suggestion is one edit away from its tune, still rings, and saves just what it says.
+pub spec fn is_honest(suggestion: Suggestion, tunes: Tunes) -> Bool {
+  suggestion.index < tunes.size
+    and apply(suggestion.change, tunes[suggestion.index]) == suggestion.edited
+    and is_audible(suggestion.edited)
+    and suggestion.saves > 0
+    and suggestion.saves == steps_saved(tunes, suggestion.index, suggestion.edited)
+}
+
+// Whether this edit saves no more than `limit`, or isn't allowed.
+pub spec fn saves_at_most(tunes: Tunes, index: Size, change: Edit, limit: Int) -> Bool {
+  require index < tunes.size
+
+  if apply(change, tunes[index]) is some(edited) and is_audible(edited) {
+    steps_saved(tunes, index, edited) <= limit
+  }
 }
 
 fn all_edits(size: Size) -> List<Edit> {
+  require size <= max_notes
+  claim every change: Edit {
+    if change.position() <= size { result.has(change) }
+  }
+
   var edits = List<Edit>()
   for at in 0..=size {
     edits.push(:remove(at))
@@ -58,14 +111,16 @@ fn disturbance(change: Edit, tune: Tune) -> Int {
 // edit is judged by pinning the whole barrel again, and a tie goes to the one least noticed.
 pub fn best_edit(tunes: Tunes, index: Size) -> Suggestion? {
   require index < tunes.size
+  claim if result is some(best) { best.index == index and is_honest(best, tunes) }
+  claim every change: Edit { saves_at_most(tunes, index, change, result?.saves else 0) }
 
   tune = tunes[index]
-  size = Barrel(tunes).size()
+  size = steps_needed(tunes)
   var best: Suggestion? = none
   for change in all_edits(tune.size).sorted_by(change => disturbance(change, tune)) {
     edited = apply(change, tune) else continue
     if not is_audible(edited) { continue }
-    saves = size - size_with(tunes, index, edited)
+    saves = size - steps_needed(replaced(tunes, index, edited))
     if saves > (best?.saves else 0) { best = Suggestion { index, change, edited, saves } }
   }
 
@@ -74,6 +129,13 @@ pub fn best_edit(tunes: Tunes, index: Size) -> Suggestion? {
 
 // The best edit for each tune that has one, with the largest saving first.
 pub fn suggest(tunes: Tunes) -> List<Suggestion> {
+  // Every suggested edit saves the number of steps it claims.
+  claim every suggestion in result { is_honest(suggestion, tunes) }
+  claim every i in 1..result.size { result[i - 1].saves >= result[i].saves }
+  claim every index in 0..tunes.size {
+    if best_edit(tunes, index) is some(best) { result.has(best) }
+  }
+
   var suggestions = List<Suggestion>()
   for index in 0..tunes.size {
     if best_edit(tunes, index) is some(best) { suggestions.push(best) }

@@ -1,3 +1,4 @@
+import ./barrel { Barrel }
 import ./notes { spell, tune }
 
 expect apply(:change(1, :g), tune("C D E")) == tune("C G E")
