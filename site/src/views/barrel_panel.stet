@@ -1,0 +1,18 @@
+// The barrel's picture, and how much room the overlaps have saved.
+import ../state/workshop
+import ./ring { Ring }
+
+pub view BarrelPanel() {
+  live written = workshop.tunes.sum(tune => tune.size)
+  live size = workshop.barrel.size()
+
+  <section class="panel barrel" aria-label="The barrel">
+    <header><h2>"The barrel"</h2></header>
+    <Ring/>
+    <dl class="totals">
+      <div><dt>"End to end"</dt><dd>"{@written}"</dd></div>
+      <div><dt>"Overlapped"</dt><dd>"{@size}"</dd></div>
+      <div><dt>"Steps saved"</dt><dd class="saved">"{@written - @size}"</dd></div>
+    </dl>
+  </section>
+}

@@ -1,0 +1,28 @@
+ol { display: grid; grid-template-columns: minmax(0, 1fr); margin: 0 -0.5rem; padding: 0; list-style: none; outline: none }
+
+li {
+  display: flex;
+  align-items: center;
+  margin: 0;
+  border-radius: 0.6rem;
+}
+
+li:hover { background: color-mix(in srgb, var(--chime) 7%, transparent) }
+li.selected { background: color-mix(in srgb, var(--chime) 15%, transparent) }
+
+button.plain {
+  display: grid;
+  flex: 1;
+  grid-template-columns: auto minmax(0, 1fr) auto;
+  align-items: center;
+  gap: 0 0.6rem;
+  min-width: 0;
+  padding: 0.3rem 0.5rem;
+  line-height: 1.3;
+  text-align: start;
+}
+
+.mark { grid-row: span 2 }
+strong, small { overflow: hidden; text-overflow: ellipsis; white-space: nowrap }
+small { grid-column: span 2 }
+time, small { color: var(--faint); font-size: 0.8rem; font-variant-numeric: tabular-nums }

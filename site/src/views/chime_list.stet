@@ -1,0 +1,55 @@
+// The list of chimes, which says when each one rings and where it is on the barrel.
+import ../rules/barrel { max_tunes }
+import ../rules/score { Chime, clock_text }
+import ../rules/sharing
+import ../state/workshop
+
+pub view ChimeList() {
+  <section class="panel chimes" aria-label="Chimes">
+    <header>
+      <h2>"Chimes"</h2>
+      <span class="muted">"{workshop.current.chimes.size} of {max_tunes}"</span>
+    </header>
+    <ol tabindex="-1">
+      for index, chime in workshop.current.chimes {
+        <Row index={index} chime={chime}/>
+      }
+    </ol>
+  </section>
+}
+
+view Row(index: Size, chime: Chime) {
+  live is_selected = workshop.selected?.id == chime.id
+
+  <li class="color-{chime.id}" class.selected={@is_selected}>
+    <button
+      class="plain"
+      aria-label="Edit {chime.title()}"
+      aria-pressed={@is_selected}
+      on.click={workshop.select(chime.id)}
+    >
+      <span class="mark">"{index + 1}"</span>
+      <strong>{chime.title()}</strong>
+      <time>{when(chime)}</time>
+      <small>{whereabouts(index, chime)}</small>
+    </button>
+  </li>
+}
+
+fn when(chime: Chime) -> Text {
+  if chime.repeat.past is some(past) {
+    "hourly :{past.zero_pad(2)}"
+  } else {
+    clock_text(chime.time)
+  }
+}
+
+fn whereabouts(index: Size, chime: Chime) -> Text {
+  notes = chime.notes.size.with_noun("note", "notes")
+  match sharing.place(workshop.barrel, workshop.tunes, index) {
+    :nowhere => "No notes yet"
+    :inside(host) => "Free, inside {workshop.current.chimes[host].title()}"
+    :pinned(0) => "{notes}, none shared"
+    :pinned(shared) => "{notes}, {shared} shared"
+  }
+}
