@@ -16,7 +16,7 @@
   --dull-brass: #8d7238;
 }
 
-body { background: var(--night); color: var(--ink) }
+html, body, .page { background: var(--night); color: var(--ink) }
 
 /* Each chime has the color of its id. */
 .color-0 { --chime: #f59e6b }
@@ -56,7 +56,7 @@ body { background: var(--night); color: var(--ink) }
   background: var(--panel);
 
   > header { display: flex; flex-wrap: wrap; align-items: baseline; justify-content: space-between; gap: 0.25rem 1rem }
-  h2 { margin: 0; font-size: 1.25rem; font-weight: 600 }
+  h2 { margin: 0; font: 600 1.3rem var(--font-heading) }
   p { margin: 0 }
 }
 

@@ -1,6 +1,7 @@
 import widgets/tooltips
 import ./views/barrel_panel { BarrelPanel }
 import ./views/chime_list { ChimeList }
+import ./views/editor { Editor }
 
 view Page() {
   <div class="page dark">
@@ -15,6 +16,7 @@ view Page() {
     <main>
       <div class="bench">
         <ChimeList/>
+        <Editor/>
         <BarrelPanel/>
       </div>
     </main>

@@ -23,6 +23,13 @@ pub type Tune = List<Note> where it.size <= max_notes
 
 pub type Misspelling = not_a_bell(Char) | too_long(Int)
 
+pub fn Misspelling.message(self) -> Text {
+  match self {
+    :not_a_bell(char) => "There’s no “{char}” bell. Use C D E F G A B C', and - for a rest."
+    :too_long(count) => "That’s {count} notes, and a chime can have {max_notes}."
+  }
+}
+
 pub fn spell(notes: [Note]) -> Text { notes.map(note => note.letter).join(" ") }
 
 // Reads what `spell` writes. Letters can be in either case, and spaces and commas are optional.
@@ -46,4 +53,16 @@ pub fn read_tune(text: Str) -> Tune fails Misspelling {
 // For tunes that are written in the source, where a misspelling is a bug.
 pub fn tune(text: Str) -> Tune {
   read_tune(text) catch _ { panic("the tune is misspelled") }
+}
+
+// What a press on the grid does. It sets the note, with rests to reach it if it's past the end, or
+// clears it if it was set. Rests at the end would only waste room, so they're dropped.
+pub fn toggled(notes: Tune, at: Size, bell: Note) -> Tune {
+  require at < max_notes
+
+  var changed: List<Note> = notes
+  while changed.size <= at { changed.push(:rest) }
+  changed[at] = if changed[at] == bell { :rest } else { bell }
+  while changed.last() == :rest { _ = changed.pop() }
+  changed
 }

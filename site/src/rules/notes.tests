@@ -8,3 +8,8 @@ expect read_tune("C".repeat(16)).size == 16
 expect read_tune("C".repeat(17)) fails :too_long(17)
 
 test "a tune reads back as it was spelled" (notes: Tune) { expect read_tune(spell(notes)) == notes }
+
+expect toggled(tune("C D E"), 1, :g) == tune("C G E")
+expect toggled(tune("C D E"), 1, :d) == tune("C - E")
+expect toggled(tune("C"), 3, :g) == tune("C - - G")
+expect toggled(tune("C - E"), 2, :e) == tune("C")

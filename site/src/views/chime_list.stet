@@ -1,8 +1,20 @@
 // The list of chimes, which says when each one rings and where it is on the barrel.
+import icons { Icon }
 import ../rules/barrel { max_tunes }
 import ../rules/score { Chime, clock_text }
 import ../rules/sharing
 import ../state/workshop
+
+fn add_chime() {
+  workshop.add_chime()
+  Window.focus("chime-name")
+}
+
+// On a phone the editor is below the list, where it might be missed.
+fn open_in_editor(chime: Chime) {
+  workshop.select(chime.id)
+  if Window.matches_media("(max-width: 48rem)") { Window.scroll_into_view("editor") }
+}
 
 pub view ChimeList() {
   <section class="panel chimes" aria-label="Chimes">
@@ -15,6 +27,10 @@ pub view ChimeList() {
         <Row index={index} chime={chime}/>
       }
     </ol>
+    <button class="add" disabled={workshop.current.is_full()} on.click={add_chime()}>
+      <Icon name={icons.plus}/>
+      if workshop.current.is_full() { "The clock is full" } else { "Add a chime" }
+    </button>
   </section>
 }
 
@@ -26,7 +42,7 @@ view Row(index: Size, chime: Chime) {
       class="plain"
       aria-label="Edit {chime.title()}"
       aria-pressed={@is_selected}
-      on.click={workshop.select(chime.id)}
+      on.click={open_in_editor(chime)}
     >
       <span class="mark">"{index + 1}"</span>
       <strong>{chime.title()}</strong>

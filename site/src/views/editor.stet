@@ -1,0 +1,124 @@
+// The form for the selected chime.
+import icons { Icon }
+import ../rules/notes { Tune, read_tune, spell }
+import ../rules/score { Chime, Repeat, clock_text, max_name_bytes, read_clock }
+import ../state/workshop
+import ./note_grid { NoteGrid }
+
+pub view Editor() {
+  <section class="panel editor" id="editor" aria-label="Editor" tabindex="-1">
+    if workshop.selected is some(chime) {
+      <ChimeForm key={chime.id} chime={chime}/>
+    } else {
+      <p class="empty">"The barrel is bare. Add a chime, and write its tune here."</p>
+    }
+  </section>
+}
+
+view ChimeForm(chime: Chime) {
+  live number = (workshop.current.index_of(chime.id) else 0) + 1
+
+  <div class="form color-{chime.id}">
+    <div class="title">
+      <span class="mark">"{@number}"</span>
+      <input
+        id="chime-name"
+        aria-label="Name"
+        maxlength="30"
+        autocomplete="off"
+        value={chime.name}
+        on.input={workshop.update(Chime { ..chime, name: value.first_bytes(max_name_bytes) })}
+      />
+      <button
+        class="ghost icon"
+        aria-label="Remove this chime"
+        data-tip="Remove this chime"
+        on.click={workshop.remove(chime.id)}
+      >
+        <Icon name={icons.trash}/>
+      </button>
+    </div>
+    <NoteGrid chime={chime}/>
+    <div class="fields">
+      <NotesField chime={chime}/>
+      <Timing chime={chime}/>
+    </div>
+  </div>
+}
+
+view Timing(chime: Chime) {
+  <label>
+    "Rings"
+    <select value={chime.repeat} on.change={workshop.update(Chime { ..chime, repeat: value })}>
+      for repeat in Repeat.all {
+        <option value={repeat.name}>{repeat.label}</option>
+      }
+    </select>
+  </label>
+  if chime.repeat == :daily {
+    <TimeField chime={chime}/>
+  }
+}
+
+// A time that's half entered stays in the field until it's left, and doesn't change the chime.
+view TimeField(chime: Chime) {
+  var is_incomplete = false
+
+  fn enter(text: Str) {
+    time = read_clock(text)
+    @is_incomplete = time is none
+    workshop.update(Chime { ..chime, time: time else chime.time })
+  }
+
+  <label>
+    "At"
+    <input
+      type="time"
+      value={if @is_incomplete { "" } else { clock_text(chime.time) }}
+      on.input={enter(value)}
+      on.blur={@is_incomplete = false}
+    />
+  </label>
+}
+
+// What was typed, and the notes that the chime had once it was.
+data Draft { text: Text, notes: Tune, mistake: Text = "" }
+
+view NotesField(chime: Chime) {
+  var draft: Draft? = none
+
+  // The grid, Undo or a suggestion can change the notes, and the typing is then out of date.
+  task drop_stale_draft {
+    restart on chime.notes
+
+    if @draft?.notes != chime.notes { @draft = none }
+  }
+
+  fn enter(text: Str) {
+    typed = read_tune(text) catch mistake {
+      @draft = Draft { text, notes: chime.notes, mistake: mistake.message() }
+      return
+    }
+
+    @draft = Draft { text, notes: typed }
+    workshop.update(Chime { ..chime, notes: typed })
+  }
+
+  live mistake = @draft?.mistake else ""
+
+  <label class="notes">
+    "Notes"
+    <input
+      placeholder="C E G - C'"
+      autocomplete="off"
+      autocapitalize="characters"
+      spellcheck="false"
+      aria-invalid={not @mistake.is_empty()}
+      aria-describedby="notes-mistake"
+      value={@draft?.text else spell(chime.notes)}
+      on.input={enter(value)}
+      on.blur={if @mistake.is_empty() { @draft = none }}
+    />
+  </label>
+  <p class="mistake danger" id="notes-mistake" role="alert">{@mistake}</p>
+}

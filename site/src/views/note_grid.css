@@ -1,0 +1,27 @@
+.note-grid {
+  display: grid;
+  flex: 1;
+  grid-template-columns: 1.2rem repeat(16, minmax(1.5rem, 1fr));
+  gap: 2px;
+  overflow-x: auto;
+}
+
+.letters, .column { display: grid; grid-template-rows: repeat(8, minmax(1.6rem, 1fr)) 1.5rem; gap: 2px }
+.letters { align-items: center; color: var(--faint); font-size: 0.8rem }
+
+.cell {
+  display: grid;
+  place-items: center;
+  min-height: 0;
+  padding: 0;
+  border-radius: 4px;
+  background: #272d41;
+}
+
+.unused .cell { background: var(--well) }
+.cell::after { content: ""; width: 1.05rem; height: 1.05rem; border-radius: 50% }
+.cell:hover::after { background: color-mix(in srgb, var(--chime) 35%, transparent) }
+.cell[aria-pressed="true"]::after { background: var(--chime); box-shadow: 0 0 0.6rem -0.1rem var(--chime) }
+
+.remove { min-height: 0; padding: 0; color: #7c8298; text-align: center }
+.remove:hover { color: var(--ink) }

@@ -1,0 +1,53 @@
+// A tune as a grid to press, with a row for each bell and a column for each step. The cells are
+// left out of the tab order, since the Notes field does the same job for a keyboard.
+import ../rules/edits
+import ../rules/notes { Note, bells, max_notes, toggled }
+import ../rules/score { Chime }
+import ../state/workshop
+
+fn toggle(chime: Chime, at: Size, bell: Note) {
+  workshop.update(Chime { ..chime, notes: toggled(chime.notes, at, bell) })
+}
+
+fn remove_step(chime: Chime, at: Size) {
+  shorter = edits.apply(:remove(at), chime.notes) else return
+  workshop.update(Chime { ..chime, notes: shorter })
+}
+
+pub view NoteGrid(chime: Chime) {
+  <div class="note-grid" role="group" aria-label="Note grid">
+    <div class="letters" aria-hidden="true">
+      for bell in bells.reversed() {
+        <span>{bell.letter}</span>
+      }
+    </div>
+    for at in 0..max_notes {
+      <Column chime={chime} at={at}/>
+    }
+  </div>
+}
+
+view Column(chime: Chime, at: Size) {
+  <div class="column" class.unused={at >= chime.notes.size}>
+    for bell in bells.reversed() {
+      <button
+        class="plain cell"
+        tabindex="-1"
+        aria-label="{bell.letter} at note {at + 1}"
+        aria-pressed={chime.notes.get(at) == bell}
+        on.click={toggle(chime, at, bell)}
+      ></button>
+    }
+    if at < chime.notes.size {
+      <button
+        class="plain remove"
+        tabindex="-1"
+        aria-label="Remove note {at + 1}"
+        data-tip="Remove note {at + 1}"
+        on.click={remove_step(chime, at)}
+      >
+        "×"
+      </button>
+    }
+  </div>
+}
