@@ -1,10 +1,30 @@
+import widgets/shortcuts { Command }
+import widgets/toasts
 import widgets/tooltips
+import ./state/workshop
 import ./views/barrel_panel { BarrelPanel }
 import ./views/chime_list { ChimeList }
 import ./views/editor { Editor }
+import ./views/toolbar { Toolbar }
+
+type Shortcut = undo | redo
+
+const commands = [
+  Command { id: Shortcut.undo, label: "Undo", keys: "mod+z" },
+  Command { id: Shortcut.redo, label: "Redo", keys: "mod+shift+z" },
+]
+
+fn run(shortcut: Shortcut) {
+  match shortcut {
+    :undo => workshop.undo_change()
+    :redo => workshop.redo_change()
+  }
+}
 
 view Page() {
-  <div class="page dark">
+  var keys = shortcuts.Listener()
+
+  <div class="page dark" on.keydown={if @keys.press(event, commands) is some(id) { run(id) }}>
     <header class="masthead">
       <hgroup>
         <h1>"One Barrel for Every Chime"</h1>
@@ -12,6 +32,7 @@ view Page() {
           "Write a castle clock’s tunes. They’re overlapped so that endings double as beginnings."
         </p>
       </hgroup>
+      <Toolbar/>
     </header>
     <main>
       <div class="bench">
@@ -20,6 +41,7 @@ view Page() {
         <BarrelPanel/>
       </div>
     </main>
+    <toasts.ToastList/>
     <tooltips.Tooltips/>
   </div>
 }

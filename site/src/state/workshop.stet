@@ -1,26 +1,94 @@
-// The chimes that are being worked on, and their barrel.
+// The chimes that are being worked on, and their barrel. Each change is saved, and can be undone.
+import storage
+import extra/undo
 import ../rules/barrel { Barrel }
 import ../rules/examples { Example }
-import ../rules/score { Chime, Id }
+import ../rules/score { Chime, Id, Score }
 
+// Undo would otherwise erase what another tab has done.
+live saved = storage.slot("chimes", Example.castle.score(), on.outside_change: forget_history())
+
+// The selection is undone with the score, so that the editor shows what came back.
+data Snapshot { score: Score, chosen: Id? }
+
+var history = undo.History<Snapshot>.new(max_steps: 200)
 var chosen: Id? = none
+var is_typing = false
 
-pub var current = Example.castle.score()
+pub live current = @saved.value
 pub live tunes = @current.tunes()
 pub live barrel = Barrel(@tunes)
+pub live can_undo = @history.can_undo()
+pub live can_redo = @history.can_redo()
 
 // The first chime stands in until one is chosen, or if that one has gone.
 pub live selected: Chime? =
   @current.chimes.first_where(chime => chime.id == @chosen) else @current.chimes.first()
 
-pub fn select(id: Id) { @chosen = id }
+pub fn select(id: Id) {
+  @chosen = id
+  finish_typing()
+}
 
 pub fn add_chime() {
   var number = @current.chimes.size + 1
   while @current.chimes.any(chime => chime.name == "Chime {number}") { number += 1 }
-  if @current.add("Chime {number}") is some(id) { select(id) }
+  var next = copy @current
+  id = next.add("Chime {number}") else return
+  replace_all(next)
+  select(id)
 }
 
-pub fn update(chime: Chime) { @current.update(chime) }
+pub fn update(chime: Chime) { replace_all(with_chime(chime)) }
 
-pub fn remove(id: Id) { @current.remove(id) }
+// Like `update`, but all that's typed until `finish_typing` is one step to undo.
+pub fn update_by_typing(chime: Chime) {
+  next = with_chime(chime)
+  if next == @current { return }
+  if @is_typing { @saved.set(next) } else { replace_all(next) }
+  @is_typing = true
+}
+
+pub fn finish_typing() { @is_typing = false }
+
+pub fn remove(id: Id) {
+  var next = copy @current
+  next.remove(id)
+  replace_all(next)
+}
+
+pub fn replace_all(next: Score) {
+  finish_typing()
+  if next == @current { return }
+  @history.record(snapshot())
+  @saved.set(next)
+}
+
+pub fn undo_change() {
+  var now = snapshot()
+  if @history.undo(edit now) { restore(now) }
+}
+
+pub fn redo_change() {
+  var now = snapshot()
+  if @history.redo(edit now) { restore(now) }
+}
+
+fn with_chime(chime: Chime) -> Score {
+  var next = copy @current
+  next.update(chime)
+  next
+}
+
+fn snapshot() -> Snapshot { Snapshot { score: @current, chosen: @chosen } }
+
+fn restore(earlier: Snapshot) {
+  finish_typing()
+  @chosen = earlier.chosen
+  @saved.set(earlier.score)
+}
+
+fn forget_history() {
+  finish_typing()
+  @history.clear()
+}

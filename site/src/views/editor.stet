@@ -18,7 +18,7 @@ pub view Editor() {
 view ChimeForm(chime: Chime) {
   live number = (workshop.current.index_of(chime.id) else 0) + 1
 
-  <div class="form color-{chime.id}">
+  <div class="form color-{chime.id}" on.focusout={workshop.finish_typing()}>
     <div class="title">
       <span class="mark">"{@number}"</span>
       <input
@@ -27,7 +27,10 @@ view ChimeForm(chime: Chime) {
         maxlength="30"
         autocomplete="off"
         value={chime.name}
-        on.input={workshop.update(Chime { ..chime, name: value.first_bytes(max_name_bytes) })}
+        on.input={workshop.update_by_typing(Chime {
+          ..chime,
+          name: value.first_bytes(max_name_bytes),
+        })}
       />
       <button
         class="ghost icon"
@@ -67,7 +70,7 @@ view TimeField(chime: Chime) {
   fn enter(text: Str) {
     time = read_clock(text)
     @is_incomplete = time is none
-    workshop.update(Chime { ..chime, time: time else chime.time })
+    workshop.update_by_typing(Chime { ..chime, time: time else chime.time })
   }
 
   <label>
@@ -101,7 +104,7 @@ view NotesField(chime: Chime) {
     }
 
     @draft = Draft { text, notes: typed }
-    workshop.update(Chime { ..chime, notes: typed })
+    workshop.update_by_typing(Chime { ..chime, notes: typed })
   }
 
   live mistake = @draft?.mistake else ""
