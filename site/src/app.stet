@@ -5,6 +5,7 @@ import ./state/workshop
 import ./views/barrel_panel { BarrelPanel }
 import ./views/chime_list { ChimeList }
 import ./views/editor { Editor }
+import ./views/suggestions { Suggestions }
 import ./views/toolbar { Toolbar }
 
 type Shortcut = undo | redo
@@ -40,6 +41,7 @@ view Page() {
         <Editor/>
         <BarrelPanel/>
       </div>
+      <Suggestions/>
     </main>
     <toasts.ToastList/>
     <tooltips.Tooltips/>

@@ -1,0 +1,72 @@
+import test_tabs { BrowserTab, css, open_tab, wait }
+
+with test_tabs
+
+fn barrel_size(tab: BrowserTab) -> Int {
+  tab.texts(css(".ring .size"))[0].to_int() else panic("the size is a number")
+}
+
+fn clock_of(tunes: [Str]) -> BrowserTab {
+  tab = open_tab("/")
+  tab.click("Start from")
+  tab.click("A bare barrel")
+  for spelled in tunes {
+    tab.click("Add a chime")
+    tab.type("Notes", spelled)
+  }
+
+  wait(1s)
+  tab
+}
+
+test "the largest savings come first, and say what to do" {
+  tab = open_tab("/")
+  wait(1s)
+  expect tab.texts(css(".suggestions strong"))
+    == ["Feed the swans", "Lamps out", "Third quarter", "Open the gates"]
+  expect tab.texts(css(".saving"))
+    == ["Saves 4 steps", "Saves 4 steps", "Saves 2 steps", "Saves 1 step"]
+  expect tab.texts(css(".sizes"))[0] == "39 → 35 steps"
+
+  // The swans would then end in G A G E, which is how Lamps out begins.
+  expect tab.texts(css(".advice"))[0] == "Change note 5 from F to G"
+  expect tab.texts(css("li:first-child .difference > *")).join(" ") == "A B C' A F G A G E"
+  expect tab.texts(css("li:first-child del, li:first-child ins")) == ["F", "G"]
+
+  tab.click("Apply to Feed the swans")
+  expect tab.value("Notes") == "A B C' A G A G E" and barrel_size(tab) == 35
+  tab.click("Undo")
+  expect barrel_size(tab) == 39
+}
+
+test "a note to drop and a note to add are both described" {
+  tab = clock_of(["C D E F G A", "D E B F G"])
+  expect tab.texts(css(".advice")) == ["Drop note 3, which is B", "Add B after note 3"]
+  expect tab.texts(css(".difference del")) == ["B"] and tab.texts(css(".difference ins")) == ["B"]
+  expect tab.texts(css("li:last-child .difference > *")).join(" ") == "C D E B F G A"
+}
+
+test "each edit saves what its card said, until none is left" {
+  tab = clock_of(["C D E F", "G E D", "A B C D"])
+  while tab.count(css(".saving")) > 0 {
+    promised = tab.texts(css(".saving"))[0]
+    before = barrel_size(tab)
+    tab.click("Apply to {tab.texts(css(".suggestions strong"))[0]}")
+    expect promised == "Saves {(before - barrel_size(tab)).with_noun("step", "steps")}"
+    wait(1s)
+  }
+
+  expect barrel_size(tab) < 9
+  expect tab.is_visible(
+    "No single note can be changed, added or dropped to make this barrel smaller."
+  )
+}
+
+test "old savings aren't shown while new ones are being found" {
+  tab = open_tab("/")
+  wait(1s)
+  tab.click("D at note 1")
+  expect tab.count(css(".saving")) == 0
+  wait(1s)
+  expect tab.count(css(".saving")) == 4
+}
