@@ -1,0 +1,141 @@
+// A plan of how the clock and the barrel move. Times are in milliseconds from its beginning, and
+// everything that's seen or heard is worked out from the time alone.
+//
+// For each chime the barrel first winds forward to the start mark, with the hammers held clear, and
+// then plays from it. What rings is read off the barrel's pins, and not from the written tune.
+import ./barrel { Barrel }
+import ./day { Cue, Minute }
+import ./notes { Note }
+import ./score { Chimes, Score, minutes_a_day }
+
+const stately_step = 340
+const hurried_step = 130
+const shortest_winding = 450
+const longest_winding = 4500
+const ms_a_minute = 11
+const dying_away = 900
+
+// Where the clock and the barrel stand. `step` is the next to reach the hammers.
+pub data Stance { minute: Minute = 0, step: Size = 0 }
+
+// One ringing of one chime. `start` goes on counting up past the seam.
+data Act { cue: Cue, start: Size, notes: List<Note>, begins: Int, step_time: Int }
+
+fn Act.ends(self) -> Int { @begins + @notes.size * @step_time }
+
+pub data Strike { time: F64, bell: Note }
+
+// `note` is none while the barrel is still winding to the chime's start mark.
+pub data Focus { index: Size, note: Size? }
+
+// A step is at the hammers when `position` is that whole number, give or take whole turns.
+pub data Pose { minute: F64, position: F64, focus: Focus? = none }
+
+pub type Performance {
+  pub readonly chimes: Chimes,
+  pub readonly barrel: Barrel,
+  pub readonly strikes: List<Strike>,
+  pub readonly length: F64,
+  from: Stance,
+  acts: List<Act>,
+  last_minute: Minute,
+}
+
+pub fn rest_of_day(score: Score, from: Stance) -> Performance {
+  cues = day.cues(score.chimes).filter(cue => cue.minute >= from.minute)
+  plan(score, from, cues, minutes_a_day)
+}
+
+// One chime, while the clock stands still.
+pub fn solo(score: Score, from: Stance, index: Size) -> Performance {
+  plan(score, from, [Cue { minute: from.minute, index }], from.minute)
+}
+
+fn plan(score: Score, from: Stance, cues: [Cue], last_minute: Minute) -> Performance {
+  barrel = Barrel(score.tunes())
+  var acts = List<Act>(), stance = from, time = 0
+  for cue in cues {
+    start = barrel.starts[cue.index]
+    is_repeat = acts.any(act => act.cue.index == cue.index)
+    act = Act {
+      cue,
+      start: stance.step + (start - stance.step).floor_mod(max(barrel.size(), 1)),
+      notes: barrel.read(start, score.chimes[cue.index].notes.size),
+      begins: time + winding_time(cue.minute - stance.minute),
+      step_time: if is_repeat { hurried_step } else { stately_step },
+    }
+
+    (stance, time) = (Stance { minute: cue.minute, step: act.start + act.notes.size }, act.ends())
+    acts.push(act)
+  }
+
+  length = F64(time + max(winding_time(last_minute - stance.minute), dying_away))
+  strikes = acts.flat_map(strikes_of)
+  Performance { chimes: score.chimes, barrel, strikes, length, from, acts, last_minute }
+}
+
+fn winding_time(minutes: Int) -> Int {
+  min(shortest_winding + minutes * ms_a_minute, longest_winding)
+}
+
+// A pin is in the middle of its step.
+fn strikes_of(act: Act) -> List<Strike> {
+  var strikes = List<Strike>()
+  for i, note in act.notes {
+    time = F64(act.begins) + (F64(i) + 0.5) * F64(act.step_time)
+    if note != :rest { strikes.push(Strike { time, bell: note }) }
+  }
+
+  strikes
+}
+
+// It leaves out `from` and takes in `to`, so that spans which meet have each strike once.
+pub fn Performance.strikes_between(self, from: F64, to: F64) -> List<Strike> {
+  @strikes.filter(strike => from < strike.time <= to)
+}
+
+pub fn Performance.pose_at(self, time: F64) -> Pose {
+  var stance = @from, since = 0.0
+  for act in @acts {
+    ready = Stance { minute: act.cue.minute, step: act.start }
+    if time < F64(act.begins) {
+      pose = between(stance, ready, (time - since) / (F64(act.begins) - since))
+      return Pose { ..pose, focus: Focus { index: act.cue.index, note: none } }
+    }
+
+    if time < F64(act.ends()) { return act.pose_at(time) }
+    (stance, since) = (Stance { ..ready, step: act.start + act.notes.size }, F64(act.ends()))
+  }
+
+  last = Stance { ..stance, minute: @last_minute }
+  between(stance, last, min((time - since) / (@length - since), 1.0))
+}
+
+fn Act.pose_at(self, time: F64) -> Pose {
+  steps = (time - F64(@begins)) / F64(@step_time)
+  note = Size(steps.floor().to_int_clamped(0, @notes.size - 1))
+  standing = Stance { minute: @cue.minute, step: @start }.pose()
+  Pose { ..standing, position: standing.position + steps, focus: Focus { index: @cue.index, note } }
+}
+
+// The barrel starts and stops gently, and the clock keeps an even pace.
+fn between(from: Stance, to: Stance, share: F64) -> Pose {
+  eased = share * share * (3.0 - 2.0 * share)
+  Pose {
+    minute: F64(from.minute) + F64(to.minute - from.minute) * share,
+    position: from.pose().position + F64(to.step - from.step) * eased,
+  }
+}
+
+// A barrel stands between two steps, so that no pin holds a hammer up.
+pub fn Stance.pose(self) -> Pose { Pose { minute: F64(@minute), position: F64(@step) - 0.5 } }
+
+// Where things come to rest if they're stopped here. The minute rounds up, so that going on from
+// there doesn't ring again a chime that has finished.
+pub fn Pose.stance(self, barrel_size: Size) -> Stance {
+  step = (@position + 0.5).round().to_int() else 0
+  Stance {
+    minute: @minute.ceil().to_int_clamped(0, minutes_a_day),
+    step: step.floor_mod(max(barrel_size, 1)),
+  }
+}
