@@ -1,12 +1,15 @@
 import widgets/shortcuts { Command }
 import widgets/toasts
 import widgets/tooltips
+import ./state/belfry { Belfry, WebAudio }
 import ./state/workshop
 import ./views/barrel_panel { BarrelPanel }
 import ./views/chime_list { ChimeList }
 import ./views/editor { Editor }
 import ./views/suggestions { Suggestions }
 import ./views/toolbar { Toolbar }
+
+with Belfry = WebAudio {}
 
 type Shortcut = undo | redo
 

@@ -1,6 +1,8 @@
 import test_tabs { BrowserTab, css, open_tab }
+import ../state/belfry { Belfry }
+import ./listener { Listener }
 
-with test_tabs
+with test_tabs, Belfry = Listener {}
 
 fn lit_cells(tab: BrowserTab) -> Int { tab.count(css(".cell[aria-pressed=true]")) }
 

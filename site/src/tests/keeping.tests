@@ -1,6 +1,8 @@
 import test_tabs { css, open_tab }
+import ../state/belfry { Belfry }
+import ./listener { Listener }
 
-with test_tabs
+with test_tabs, Belfry = Listener {}
 
 test "the chimes are still there after a reload" {
   tab = open_tab("/")

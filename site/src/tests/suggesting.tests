@@ -1,6 +1,8 @@
 import test_tabs { BrowserTab, css, open_tab, wait }
+import ../state/belfry { Belfry }
+import ./listener { Listener }
 
-with test_tabs
+with test_tabs, Belfry = Listener {}
 
 fn barrel_size(tab: BrowserTab) -> Int {
   tab.texts(css(".ring .size"))[0].to_int() else panic("the size is a number")

@@ -1,0 +1,12 @@
+// A belfry for tests, which makes no sound and can say what it was asked to ring.
+import ../rules/notes { Note, spell }
+import ../state/belfry { Belfry }
+
+pub data Listener {}
+
+pub Listener is Belfry {
+  fn wake(self) {}
+  fn ring(self, _bell: Note, _delay_ms: F64) {}
+}
+
+pub fn heard() -> Text { spell(Belfry.ring.calls.map(call => call.args.bell)) }
