@@ -6,6 +6,7 @@ import ./state/workshop
 import ./views/barrel_panel { BarrelPanel }
 import ./views/chime_list { ChimeList }
 import ./views/editor { Editor }
+import ./views/stage { Stage }
 import ./views/suggestions { Suggestions }
 import ./views/toolbar { Toolbar }
 
@@ -39,6 +40,7 @@ view Page() {
       <Toolbar/>
     </header>
     <main>
+      <Stage/>
       <div class="bench">
         <ChimeList/>
         <Editor/>

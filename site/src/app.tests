@@ -1,4 +1,4 @@
-import test_tabs { css, open_tab }
+import test_tabs { css, open_tab, wait }
 
 with test_tabs
 
@@ -39,4 +39,11 @@ test "an arc runs from its chime's first step to its last" {
   // It has steps 0 to 5 of 39, whose middles are 4.6 and 50.8 degrees from the seam.
   expect tab.attribute(css(".arc.selected path"), "d")
     == "M 11.3 -139.5 A 140 140 0 0 1 108.4 -88.5"
+}
+
+test "the browser's own audio takes the bells without complaint" {
+  tab = open_tab("/")
+  tab.click("Ring it")
+  wait(1s)
+  expect tab.is_visible("ringing")
 }

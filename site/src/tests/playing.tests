@@ -1,4 +1,4 @@
-import test_tabs { css, open_tab, wait }
+import test_tabs { BrowserTab, css, open_tab, wait }
 import ../state/belfry { Belfry }
 import ./listener { Listener, heard }
 
@@ -9,4 +9,99 @@ test "setting a note rings its bell, and clearing one doesn't" {
   tab.click("A at note 1")
   tab.click("E at note 2")
   expect heard() == "A"
+}
+
+fn caption(tab: BrowserTab) -> Text { tab.texts(css(".caption > *")).join(" ") }
+
+test "a chime that crosses the seam rings as it's written, and the clock stands still" {
+  tab = open_tab("/")
+  tab.click("Edit The hour")
+  tab.click("Ring it")
+  wait(1s)
+  expect caption(tab) == "06:00 The hour ringing"
+  wait(5s)
+  expect heard() == "G C' G A F G E D C" and tab.is_visible("Play the day")
+}
+
+test "the whole day rings every chime in its turn, and can be played again" {
+  set_time_limit(120s)
+  tab = open_tab("/")
+  tab.set_frame_rate(10)
+  tab.click("4×")
+  tab.click("Play the day")
+  wait(35s)
+
+  (first, second) = ("G C' G A F G E D C G E D C", "E D C D E G")
+  var expected: List<Text> = ["C E G C' G C'"]
+  for hour in 8..20 {
+    expected.push(first)
+    if hour == 12 { expected.push("E F D G G A B C'") }
+    expected.push(second)
+    if hour == 15 { expected.push("A B C' A F A G E") }
+    expected.push("D E G A G E F D")
+  }
+
+  expect heard() == "{expected.join(" ")} G A G E E D D C"
+  expect caption(tab) == "06:00 The day is done."
+  tab.click("Play the day")
+  wait(500ms)
+  expect caption(tab) == "06:30 Open the gates ringing"
+}
+
+test "pausing in the middle of a chime loses no note and repeats none" {
+  tab = open_tab("/")
+  tab.click("Play the day")
+  wait(1500ms)
+  tab.click("Pause")
+  wait(5s)
+  expect heard() == "C E" and caption(tab) == "06:30 Open the gates ringing"
+  tab.click("Play on")
+  wait(2s)
+  expect heard() == "C E G C' G C'"
+}
+
+test "setting the clock skips to that time, by the slider or by a chime's mark" {
+  tab = open_tab("/")
+  tab.click(css(".cue", text: "7"))
+  expect tab.value("Time of day") == "580" and tab.texts(css(".caption time")) == ["15:40"]
+  tab.click("Play on")
+  wait(700ms)
+  tab.type("Time of day", "960")
+  wait(4s)
+  expect heard() == "A G A G E E D D C" and caption(tab).ends_with("No more chimes until dawn.")
+}
+
+test "a day goes on with the new barrel when a chime is changed or removed" {
+  tab = open_tab("/")
+  tab.click("Play the day")
+  wait(200ms)
+  tab.type("Notes", "B B")
+  wait(2s)
+  expect heard() == "B B"
+  for _ in 0..8 { tab.click("Remove this chime") }
+  wait(6s)
+  expect heard() == "B B" and caption(tab) == "06:00 The day is done."
+}
+
+test "a suggestion can be heard without making it" {
+  tab = open_tab("/")
+  wait(1s)
+  tab.click("Hear the edit to Feed the swans")
+  wait(1s)
+  expect caption(tab) == "06:00 Feed the swans as it would be with the edit"
+  wait(4s)
+  expect heard() == "A B C' A G A G E" and tab.is_disabled("Undo")
+}
+
+test "ringing a chime twice starts it over, and Mute silences it" {
+  tab = open_tab("/")
+  tab.click("Ring it")
+  wait(700ms)
+  tab.click("Ring it")
+  wait(1100ms)
+  tab.click("Mute")
+  tab.click("A at note 9")
+  tab.click("Ring it")
+  wait(5s)
+  expect heard() == "C C E"
 }

@@ -2,6 +2,7 @@
 import icons { Icon }
 import ../rules/notes { Tune, read_tune, spell }
 import ../rules/score { Chime, Repeat, clock_text, max_name_bytes, read_clock }
+import ../state/player
 import ../state/workshop
 import ./note_grid { NoteGrid }
 
@@ -32,6 +33,10 @@ view ChimeForm(chime: Chime) {
           name: value.first_bytes(max_name_bytes),
         })}
       />
+      <button disabled={chime.notes.is_empty()} on.click={player.play_chime(chime.id)}>
+        <Icon name={icons.bell_ring}/>
+        "Ring it"
+      </button>
       <button
         class="ghost icon"
         aria-label="Remove this chime"

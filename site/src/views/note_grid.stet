@@ -3,15 +3,11 @@
 import ../rules/edits
 import ../rules/notes { Note, bells, max_notes, toggled }
 import ../rules/score { Chime }
-import ../state/belfry { Belfry }
+import ../state/player
 import ../state/workshop
 
 fn toggle(chime: Chime, at: Size, bell: Note) {
-  if chime.notes.get(at) != bell {
-    Belfry.wake()
-    Belfry.ring(bell, 0.0)
-  }
-
+  if chime.notes.get(at) != bell { player.tap(bell) }
   workshop.update(Chime { ..chime, notes: toggled(chime.notes, at, bell) })
 }
 

@@ -2,6 +2,7 @@
 import ../rules/edits { Edit, Suggestion }
 import ../rules/notes { Note, Tune }
 import ../state/advisor
+import ../state/player
 import ../state/workshop
 
 const most_shown = 4
@@ -42,6 +43,13 @@ view Card(suggestion: Suggestion) {
     <Difference change={suggestion.change} tune={chime.notes}/>
     <div class="actions">
       <span class="sizes">"{size} → {size - suggestion.saves} steps"</span>
+      <button
+        class="small ghost"
+        aria-label="Hear the edit to {chime.title()}"
+        on.click={player.try_out(suggestion)}
+      >
+        "Hear it"
+      </button>
       <button
         class="small"
         aria-label="Apply to {chime.title()}"

@@ -1,0 +1,147 @@
+// Runs a performance, a frame at a time, and rings the bells that it strikes.
+import ../rules/day { Minute }
+import ../rules/edits { Suggestion }
+import ../rules/notes { Note }
+import ../rules/performance { Performance, Pose, Stance }
+import ../rules/score { Chime, Id, minutes_a_day }
+import ./belfry { Belfry }
+import ./workshop
+
+// A strike is noticed up to a frame late. Ringing each one this long after its true time keeps the
+// rhythm even.
+const sound_lag_ms = 30.0
+
+// A hidden tab gets no frames, and shouldn't ring all that it missed when it comes back.
+const longest_frame_ms = 100.0
+
+pub table Speed | times: Int {
+  normal        | 1
+  double        | 2
+  quadruple     | 4
+}
+
+// A trial is of a suggestion, on the barrel that it would give.
+pub type Kind = day | solo | trial
+
+data Run { kind: Kind, show: Performance }
+
+var run: Run? = none
+var elapsed = 0.0
+var resting = Stance {}
+var is_paused = false
+pub var speed = Speed.normal
+pub var is_muted = false
+
+pub live kind = @run?.kind
+pub live is_moving = @run is not none and not @is_paused
+pub live is_playing_day = @is_moving and @kind == :day
+pub live pose: Pose = @run?.show.pose_at(@elapsed) else @resting.pose()
+pub live minute: Minute = @pose.minute.floor().to_int_clamped(0, minutes_a_day)
+
+// The chime that's ringing or being wound to, and which of its notes is at the hammers.
+pub live chime: Chime? = if @pose.focus is some(focus) {
+  @run?.show.chimes.get(focus.index)
+} else {
+  none
+}
+
+pub live note: Size? = @pose.focus?.note
+
+pub fn play_day() {
+  Belfry.wake()
+  if @kind == :day {
+    @is_paused = false
+    return
+  }
+
+  stop()
+  if @resting.minute == minutes_a_day { @resting.minute = 0 }
+  begin_day()
+}
+
+pub fn pause() { @is_paused = true }
+
+pub fn set_clock(to: Minute) {
+  was_playing = @is_playing_day
+  stop()
+  @resting.minute = to
+  if was_playing { begin_day() }
+}
+
+pub fn play_chime(id: Id) {
+  index = workshop.current.index_of(id) else return
+  Belfry.wake()
+  stop()
+  begin(:solo, performance.solo(workshop.current, @resting, index))
+}
+
+pub fn try_out(suggestion: Suggestion) {
+  var edited = copy workshop.current
+  edited.update(Chime { ..edited.chimes[suggestion.index], notes: suggestion.edited })
+  Belfry.wake()
+  stop()
+  begin(:trial, performance.solo(edited, @resting, suggestion.index))
+}
+
+// Sounds a bell straight away, without the barrel.
+pub fn tap(bell: Note) {
+  Belfry.wake()
+  ring(bell, 0.0)
+}
+
+pub fn set_speed(chosen: Speed) { @speed = chosen }
+
+pub fn toggle_mute() { @is_muted = not @is_muted }
+
+fn ring(bell: Note, delay_ms: F64) {
+  if not @is_muted { Belfry.ring(bell, delay_ms) }
+}
+
+fn begin_day() {
+  begin(:day, performance.rest_of_day(workshop.current, @resting))
+}
+
+fn begin(started: Kind, show: Performance) {
+  @run = Run { kind: started, show }
+  @elapsed = 0.0
+  @is_paused = false
+}
+
+fn stop() {
+  if @run is some(current) { @resting = @pose.stance(current.show.barrel.size()) }
+  @run = none
+}
+
+// The barrel is pinned afresh after a change, and a day that was playing goes on with the new one.
+task follow_changes {
+  restart on workshop.current
+
+  was_playing = @is_playing_day
+  stop()
+  if was_playing { begin_day() }
+}
+
+task perform {
+  run while @is_moving
+
+  var last_frame = await Window.next_frame()
+  loop {
+    now = await Window.next_frame()
+    advance(min(now - last_frame, longest_frame_ms))
+    last_frame = now
+  }
+}
+
+fn advance(real_ms: F64) {
+  current = @run else return
+
+  // A chime that's asked for by itself is always heard at its proper pace.
+  rate = if current.kind == :day { F64(@speed.times) } else { 1.0 }
+  until = @elapsed + real_ms * rate
+  for strike in current.show.strikes_between(@elapsed, until) {
+    ring(strike.bell, max(sound_lag_ms - (until - strike.time) / rate, 0.0))
+  }
+
+  @elapsed = until
+  if until >= current.show.length { stop() }
+}

@@ -1,0 +1,12 @@
+.stage {
+  overflow: hidden;
+  border: 1px solid var(--line);
+  border-radius: 0.9rem;
+  background: var(--panel);
+}
+
+.caption { display: flex; align-items: baseline; gap: 0.6rem; padding: 0.6rem 1rem 0; white-space: nowrap }
+.caption time, .caption strong { font: 600 1.3rem var(--font-heading) }
+.caption time { min-width: 3.2rem; font-variant-numeric: tabular-nums }
+.caption strong { color: var(--chime) }
+.caption span { overflow: hidden; color: var(--faint); text-overflow: ellipsis }

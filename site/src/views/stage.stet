@@ -1,0 +1,36 @@
+// The performance, and the controls for it.
+import ../rules/day { time_at }
+import ../rules/score { clock_text, minutes_a_day }
+import ../state/player
+import ./transport { Transport }
+
+pub view Stage() {
+  <section class="stage" id="stage" aria-label="The clock">
+    <Caption/>
+    <Transport/>
+  </section>
+}
+
+view Caption() {
+  <div class="caption">
+    <time>{clock_text(time_at(player.minute))}</time>
+    if player.chime is some(chime) {
+      <strong class="color-{chime.id}">{chime.title()}</strong>
+      <span>
+        if player.note is none {
+          "winding to its start mark"
+        } else if player.kind == :trial {
+          "as it would be with the edit"
+        } else {
+          "ringing"
+        }
+      </span>
+    } else if player.minute == minutes_a_day {
+      <span>"The day is done."</span>
+    } else if player.is_playing_day {
+      <span>"No more chimes until dawn."</span>
+    } else {
+      <span>"Eight bells, one barrel, and a whole day to ring."</span>
+    }
+  </div>
+}
