@@ -94,6 +94,13 @@ pub fn Performance.strikes_between(self, from: F64, to: F64) -> List<Strike> {
   @strikes.filter(strike => from < strike.time <= to)
 }
 
+// How much a bell is still shaking, from 1 as it's struck down to 0.
+pub fn Performance.shiver(self, bell: Note, time: F64) -> F64 {
+  strike =
+    @strikes.last_where(strike => strike.bell == bell and strike.time <= time) else return 0.0
+  max(1.0 - (time - strike.time) / F64(dying_away), 0.0)
+}
+
 pub fn Performance.pose_at(self, time: F64) -> Pose {
   var stance = @from, since = 0.0
   for act in @acts {
@@ -129,6 +136,15 @@ fn between(from: Stance, to: Stance, share: F64) -> Pose {
 
 // A barrel stands between two steps, so that no pin holds a hammer up.
 pub fn Stance.pose(self) -> Pose { Pose { minute: F64(@minute), position: F64(@step) - 0.5 } }
+
+// How far a bell's hammer is cocked, from 0 to 1. A pin raises it for the last half step.
+pub fn Pose.lift(self, barrel: Barrel, bell: Note) -> F64 {
+  if @focus?.note is none { return 0.0 }
+  coming = @position.floor() + 1.0
+  step = coming.to_int() else return 0.0
+  if barrel.pins[step.floor_mod(barrel.size())] != bell { return 0.0 }
+  max(1.0 - 2.0 * (coming - @position), 0.0)
+}
 
 // Where things come to rest if they're stopped here. The minute rounds up, so that going on from
 // there doesn't ring again a chime that has finished.

@@ -46,3 +46,16 @@ test "a strike on the edge of two spans is in just one" {
   expect show.strikes_between(0.0, edge).size == 2
   expect show.strikes_between(edge, show.length).size == 2
 }
+
+test "only the struck bell's hammer rises, and it falls as the bell rings" {
+  show = solo(castle, Stance {}, 1)
+  for strike in show.strikes {
+    (before, after) = (show.pose_at(strike.time - 1.0), show.pose_at(strike.time + 1.0))
+    expect notes.bells.filter(bell => before.lift(show.barrel, bell) > 0.0) == [strike.bell]
+    expect before.lift(show.barrel, strike.bell) > 0.99
+    expect after.lift(show.barrel, strike.bell) == 0.0
+    expect show.shiver(strike.bell, strike.time) == 1.0
+  }
+
+  expect notes.bells.all(bell => show.pose_at(300.0).lift(show.barrel, bell) == 0.0)
+}

@@ -10,7 +10,7 @@ pub data Arc { key index: Size, start: Size, length: Size, lane: Size }
 pub type Place = nowhere | inside(host: Size) | pinned(shared_notes: Size)
 
 // The step that each of a tune's notes is read from.
-fn steps_of(barrel: Barrel, tunes: [Tune], index: Size) -> List<Size> {
+pub fn steps_of(barrel: Barrel, tunes: [Tune], index: Size) -> List<Size> {
   List.filled_by(tunes[index].size, i => (barrel.starts[index] + i) % barrel.size())
 }
 

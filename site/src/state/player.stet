@@ -4,6 +4,7 @@ import ../rules/edits { Suggestion }
 import ../rules/notes { Note }
 import ../rules/performance { Performance, Pose, Stance }
 import ../rules/score { Chime, Id, minutes_a_day }
+import ../rules/sharing
 import ./belfry { Belfry }
 import ./workshop
 
@@ -46,6 +47,22 @@ pub live chime: Chime? = if @pose.focus is some(focus) {
 }
 
 pub live note: Size? = @pose.focus?.note
+
+// The machine shows what's being performed, which in a trial isn't what has been written.
+pub live barrel = @run?.show.barrel else workshop.barrel
+pub live chimes = @run?.show.chimes else workshop.current.chimes
+
+live focus_index = @pose.focus?.index
+
+pub live steps_in_tune: List<Size> = if @focus_index is some(index) {
+  sharing.steps_of(@barrel, @chimes.map(it => it.notes), index)
+} else {
+  []
+}
+
+pub fn lift(bell: Note) -> F64 { @pose.lift(@barrel, bell) }
+
+pub fn shiver(bell: Note) -> F64 { @run?.show.shiver(bell, @elapsed) else 0.0 }
 
 pub fn play_day() {
   Belfry.wake()

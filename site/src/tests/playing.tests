@@ -105,3 +105,14 @@ test "ringing a chime twice starts it over, and Mute silences it" {
   wait(5s)
   expect heard() == "C C E"
 }
+
+test "the machine cocks the right hammer, and then that bell shakes" {
+  tab = open_tab("/")
+  tab.click("Edit Lunch")
+  tab.click("Ring it")
+  wait(560ms)
+  expect tab.attribute(css(".hammer.cocked"), "data-bell") == "E"
+  expect tab.count(css(".bell.struck")) == 0 and tab.count(css(".pin.in-tune")) == 8
+  wait(150ms)
+  expect tab.texts(css(".bell.struck")) == ["E"] and tab.count(css(".hammer.cocked")) == 0
+}

@@ -10,3 +10,11 @@
 .caption time { min-width: 3.2rem; font-variant-numeric: tabular-nums }
 .caption strong { color: var(--chime) }
 .caption span { overflow: hidden; color: var(--faint); text-overflow: ellipsis }
+
+.scenes { display: grid; grid-template-columns: 2fr 3fr; border-bottom: 1px solid var(--line) }
+.works { padding: 0.5rem 1.5rem 0; background: radial-gradient(at 50% 30%, #232739, var(--well) 80%) }
+
+@media (max-width: 48rem) {
+  .scenes { grid-template-columns: minmax(0, 1fr) }
+  .works { padding: 0.4rem 0.4rem 0 }
+}
