@@ -29,7 +29,7 @@ fn Example.chimes(self) -> List<Chime> {
       hourly("Third quarter", :quarter_to, "D E G A G E F D"),
       daily("Lunch", "12:20", "E F D G G A B C'"),
       daily("Feed the swans", "15:40", "A B C' A F A G E"),
-      daily("Lamps out", "22:00", "G A G E E D D C"),
+      daily("Light the lamps", "22:00", "G A G E E D D C"),
     ]
     :westminster => [
       hourly("First quarter", :quarter_past, "A G F C"),

@@ -116,3 +116,14 @@ test "the machine cocks the right hammer, and then that bell shakes" {
   wait(150ms)
   expect tab.texts(css(".bell.struck")) == ["E"] and tab.count(css(".hammer.cocked")) == 0
 }
+
+test "the tower's hands show the time, and the swans come for their chime" {
+  tab = open_tab("/")
+  tab.type("Time of day", "580")
+  expect tab.attribute(css(".hour-hand"), "transform") == "rotate(110.0)"
+  expect tab.attribute(css(".minute-hand"), "transform") == "rotate(240.0)"
+  expect tab.count(css(".feeding")) == 0
+  tab.click("Play on")
+  wait(1s)
+  expect tab.count(css(".feeding")) == 1
+}

@@ -25,12 +25,12 @@ test "the largest savings come first, and say what to do" {
   tab = open_tab("/")
   wait(1s)
   expect tab.texts(css(".suggestions strong"))
-    == ["Feed the swans", "Lamps out", "Third quarter", "Open the gates"]
+    == ["Feed the swans", "Light the lamps", "Third quarter", "Open the gates"]
   expect tab.texts(css(".saving"))
     == ["Saves 4 steps", "Saves 4 steps", "Saves 2 steps", "Saves 1 step"]
   expect tab.texts(css(".sizes"))[0] == "39 → 35 steps"
 
-  // The swans would then end in G A G E, which is how Lamps out begins.
+  // The swans would then end in G A G E, which is how Light the lamps begins.
   expect tab.texts(css(".advice"))[0] == "Change note 5 from F to G"
   expect tab.texts(css("li:first-child .difference > *")).join(" ") == "A B C' A F G A G E"
   expect tab.texts(css("li:first-child del, li:first-child ins")) == ["F", "G"]

@@ -12,7 +12,7 @@ const cocked_degrees = 17.0
 pub view Machine() {
   <svg
     class="machine"
-    viewBox="0 0 680 300"
+    viewBox="0 0 680 312"
     role="img"
     aria-label="The bells, their hammers and the pinned barrel"
   >
@@ -24,8 +24,8 @@ pub view Machine() {
         <stop offset="1" stop-color="#634617"/>
       </linearGradient>
     </defs>
-    <rect class="post" x="6" y="8" width="14" height="292"/>
-    <rect class="post" x="660" y="8" width="14" height="292"/>
+    <rect class="post" x="6" y="8" width="14" height="304"/>
+    <rect class="post" x="660" y="8" width="14" height="304"/>
     <rect class="rail" x="20" y={crank_y - 3.0} width="640" height="6"/>
     <Drum/>
     for bell in bells key bell.name {
@@ -69,7 +69,7 @@ view Hammer(bell: Note) {
   live tip_y = reading_height(player.barrel.size())
 
   // The head rests against the bell's lip.
-  head_x = 21.0 * bell_scale(bell) + 6.0 - crank_length
+  head_x = 20.0 * bell_scale(bell) + 7.0 - crank_length
   head_y = 24.0 + 56.0 * bell_scale(bell) - crank_y
 
   <g class="hammer" class.cocked={@lift > 0.0} data-bell={bell.letter}>

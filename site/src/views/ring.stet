@@ -71,6 +71,7 @@ view ChimeArc(arc: Arc, size: Size, width: F64) {
   <g
     class="arc color-{chime.id}"
     class.selected={workshop.selected?.id == chime.id}
+    role="presentation"
     data-tip={chime.title()}
     on.click={workshop.select(chime.id)}
   >

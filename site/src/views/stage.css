@@ -12,9 +12,11 @@
 .caption span { overflow: hidden; color: var(--faint); text-overflow: ellipsis }
 
 .scenes { display: grid; grid-template-columns: 2fr 3fr; border-bottom: 1px solid var(--line) }
+.grounds { position: relative }
 .works { padding: 0.5rem 1.5rem 0; background: radial-gradient(at 50% 30%, #232739, var(--well) 80%) }
 
 @media (max-width: 48rem) {
   .scenes { grid-template-columns: minmax(0, 1fr) }
+  .grounds { aspect-ratio: 480 / 300 }
   .works { padding: 0.4rem 0.4rem 0 }
 }

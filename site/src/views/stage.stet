@@ -2,12 +2,14 @@
 import ../rules/day { time_at }
 import ../rules/score { clock_text, minutes_a_day }
 import ../state/player
+import ./castle { Castle }
 import ./machine { Machine }
 import ./transport { Transport }
 
 pub view Stage() {
   <section class="stage" id="stage" aria-label="The clock">
     <div class="scenes">
+      <div class="grounds"><Castle/></div>
       <div class="works"><Machine/></div>
     </div>
     <Caption/>

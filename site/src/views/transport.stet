@@ -78,6 +78,7 @@ view CueMark(cue: Cue) {
 
   <span
     class="cue color-{chime.id}"
+    role="presentation"
     class.daily={chime.repeat == :daily}
     style.left="{percent_of_day(cue.minute)}%"
     data-tip="{chime.title()}, {clock_text(time_at(cue.minute))}"
