@@ -24,6 +24,16 @@ pub fn readers(barrel: Barrel, tunes: [Tune]) -> List<Size> {
   counts
 }
 
+// For each of a tune's notes, the other tunes that read the same step.
+pub fn sharers(barrel: Barrel, tunes: [Tune], index: Size) -> List<List<Size>> {
+  steps_of(barrel, tunes, index).map(
+    step => indexes_of(tunes)
+      .filter(other => other != index and steps_of(barrel, tunes, other).has(step))
+  )
+}
+
+fn indexes_of(tunes: [Tune]) -> List<Size> { List.filled_by(tunes.size, index => Size(index)) }
+
 pub fn place(barrel: Barrel, tunes: [Tune], index: Size) -> Place {
   tune = tunes[index]
   if tune.is_empty() { return :nowhere }
@@ -35,13 +45,12 @@ pub fn place(barrel: Barrel, tunes: [Tune], index: Size) -> Place {
     }
   }
 
-  counts = readers(barrel, tunes)
-  :pinned(steps_of(barrel, tunes, index).count(step => counts[step] > 1))
+  :pinned(sharers(barrel, tunes, index).count(others => not others.is_empty()))
 }
 
 // An arc for each tune that has notes, in the order of their start marks.
 pub fn arcs(barrel: Barrel, tunes: [Tune]) -> List<Arc> {
-  indexes = List.filled_by(tunes.size, index => Size(index)).filter(i => not tunes[i].is_empty())
+  indexes = indexes_of(tunes).filter(i => not tunes[i].is_empty())
   var placed = List<Arc>(), lanes = List<List<Size>>()
   for index in indexes.sorted_by(i => (barrel.starts[i], -tunes[i].size)) {
     steps = steps_of(barrel, tunes, index)

@@ -4,6 +4,7 @@ import ./notes { tune }
 // These are pinned as E F G C D.
 const pair: Tunes = ["C D E F", "E F G C", "", "D E", "E F G C"].map(tune)
 
+expect sharers(Barrel(pair), pair, 0) == [[1, 4], [3], [1, 3, 4], [1, 4]]
 expect readers(Barrel(pair), pair) == [4, 3, 2, 3, 2]
 expect readers(Barrel([tune("C D C D")]), [tune("C D C D")]) == [1, 1]
 

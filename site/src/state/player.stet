@@ -60,6 +60,17 @@ pub live steps_in_tune: List<Size> = if @focus_index is some(index) {
   []
 }
 
+pub live sharers: List<List<Size>> = if @focus_index is some(index) {
+  sharing.sharers(@barrel, @chimes.map(it => it.notes), index)
+} else {
+  []
+}
+
+// Which of a chime's notes is ringing, unless it's only being tried with an edit.
+pub fn note_of(id: Id) -> Size? {
+  if @chime?.id == id and @kind != :trial { @note } else { none }
+}
+
 pub fn lift(bell: Note) -> F64 { @pose.lift(@barrel, bell) }
 
 pub fn shiver(bell: Note) -> F64 { @run?.show.shiver(bell, @elapsed) else 0.0 }

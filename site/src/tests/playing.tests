@@ -11,7 +11,7 @@ test "setting a note rings its bell, and clearing one doesn't" {
   expect heard() == "A"
 }
 
-fn caption(tab: BrowserTab) -> Text { tab.texts(css(".caption > *")).join(" ") }
+fn caption(tab: BrowserTab) -> Text { tab.texts(css(".caption > :not(ol)")).join(" ") }
 
 test "a chime that crosses the seam rings as it's written, and the clock stands still" {
   tab = open_tab("/")
@@ -126,4 +126,22 @@ test "the tower's hands show the time, and the swans come for their chime" {
   tab.click("Play on")
   wait(1s)
   expect tab.count(css(".feeding")) == 1
+}
+
+test "the caption, the grid, the list and the ring all follow the note that's ringing" {
+  tab = open_tab("/")
+  tab.click("Edit Half hour")
+  tab.click("Ring it")
+  wait(1300ms)
+  expect tab.texts(css(".borrowings .now")) == ["C"]
+  expect tab.attribute(css(".column.now [aria-pressed=true]"), "aria-label") == "C at note 3"
+  expect tab.texts(css("li.ringing strong")) == ["Half hour"]
+
+  // Its first three notes end two other chimes, and its last three begin one.
+  expect tab.count(css(".stripes i")) == 9
+  expect tab.attribute(css("li:last-child .stripes i"), "data-tip") == "Shared with Third quarter"
+
+  // The third of 39 steps is from 18.5 to 27.7 degrees.
+  turn = tab.attribute(css(".needle"), "transform") else ""
+  expect "rotate(18.5)" < turn < "rotate(27.7)"
 }

@@ -22,7 +22,8 @@ button.plain {
   text-align: start;
 }
 
-.mark { grid-row: span 2 }
+.mark { grid-row: span 2; transition: box-shadow 0.2s }
+.ringing .mark { box-shadow: 0 0 0 5px color-mix(in srgb, var(--chime) 40%, transparent) }
 strong, small { overflow: hidden; text-overflow: ellipsis; white-space: nowrap }
 small { grid-column: span 2 }
 time, small { color: var(--faint); font-size: 0.8rem; font-variant-numeric: tabular-nums }

@@ -3,6 +3,7 @@ import icons { Icon }
 import ../rules/barrel { max_tunes }
 import ../rules/score { Chime, clock_text }
 import ../rules/sharing
+import ../state/player
 import ../state/workshop
 
 fn add_chime() {
@@ -37,7 +38,11 @@ pub view ChimeList() {
 view Row(index: Size, chime: Chime) {
   live is_selected = workshop.selected?.id == chime.id
 
-  <li class="color-{chime.id}" class.selected={@is_selected}>
+  <li
+    class="color-{chime.id}"
+    class.selected={@is_selected}
+    class.ringing={player.note_of(chime.id) is not none}
+  >
     <button
       class="plain"
       aria-label="Edit {chime.title()}"

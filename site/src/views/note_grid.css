@@ -19,6 +19,7 @@
 }
 
 .unused .cell { background: var(--well) }
+.now .cell { background: color-mix(in srgb, var(--chime) 28%, #272d41) }
 .cell::after { content: ""; width: 1.05rem; height: 1.05rem; border-radius: 50% }
 .cell:hover::after { background: color-mix(in srgb, var(--chime) 35%, transparent) }
 .cell[aria-pressed="true"]::after { background: var(--chime); box-shadow: 0 0 0.6rem -0.1rem var(--chime) }

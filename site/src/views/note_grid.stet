@@ -30,7 +30,11 @@ pub view NoteGrid(chime: Chime) {
 }
 
 view Column(chime: Chime, at: Size) {
-  <div class="column" class.unused={at >= chime.notes.size}>
+  <div
+    class="column"
+    class.unused={at >= chime.notes.size}
+    class.now={player.note_of(chime.id) == at}
+  >
     for bell in bells.reversed() {
       <button
         class="plain cell"

@@ -7,6 +7,8 @@ text { text-anchor: middle }
 .seam-label { fill: var(--faint); font-size: 12px }
 .size { fill: var(--ink); font: 600 64px var(--font-heading) }
 .unit { fill: var(--faint); font-size: 15px }
+.needle path { fill: var(--brass) }
+.needle line { stroke: var(--brass); stroke-width: 14; opacity: 0.25 }
 
 .step { fill: #c2aa78; font-size: 12px }
 .step.shared { fill: #fff6dd; font-weight: 700 }
@@ -14,6 +16,6 @@ text { text-anchor: middle }
 
 .arc { cursor: pointer }
 .arc path { fill: none; stroke: var(--chime); stroke-linecap: round; opacity: 0.55 }
-.arc:hover path, .arc.selected path { opacity: 1 }
+.arc:hover path, .arc.ringing path, .arc.selected path { opacity: 1 }
 .arc circle { fill: var(--chime); stroke: var(--panel); stroke-width: 1.5 }
 .arc text { fill: var(--night); font-size: 11px; font-weight: 700 }

@@ -1,6 +1,7 @@
 // The barrel seen from its end, with an arc for each chime. It's read clockwise from the seam.
 import math { tau }
 import ../rules/sharing { Arc }
+import ../state/player
 import ../state/workshop
 
 const drum_radius = 118.0
@@ -28,6 +29,7 @@ pub view Ring() {
     <circle class="hub" r="86"/>
     <line class="seam" x1="0" y1="-86" x2="0" y2="-192"/>
     <text class="seam-label" y="-197">"seam"</text>
+    <Needle/>
     <Steps/>
     for arc in @arcs {
       <ChimeArc arc={arc} size={@size} width={@lane_width}/>
@@ -37,6 +39,20 @@ pub view Ring() {
       if @size == 1 { "step round" } else { "steps round" }
     </text>
   </svg>
+}
+
+// Points at the step that's under the hammers.
+view Needle() {
+  live size = workshop.barrel.size()
+
+  if @size == 0 or player.kind is none or player.kind == :trial { return }
+
+  degrees = (turns_to(player.pose.position, @size) * 360.0).floor_mod(360.0)
+
+  <g class="needle" transform="rotate({degrees.to_fixed(1)})">
+    <path d="M 0 -88 L -7 -72 H 7 Z"/>
+    <line y1="-88" y2="-192"/>
+  </g>
 }
 
 view Steps() {
@@ -71,6 +87,7 @@ view ChimeArc(arc: Arc, size: Size, width: F64) {
   <g
     class="arc color-{chime.id}"
     class.selected={workshop.selected?.id == chime.id}
+    class.ringing={player.note_of(chime.id) is not none}
     role="presentation"
     data-tip={chime.title()}
     on.click={workshop.select(chime.id)}

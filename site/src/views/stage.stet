@@ -1,6 +1,6 @@
 // The performance, and the controls for it.
 import ../rules/day { time_at }
-import ../rules/score { clock_text, minutes_a_day }
+import ../rules/score { Chime, clock_text, minutes_a_day }
 import ../state/player
 import ./castle { Castle }
 import ./machine { Machine }
@@ -31,6 +31,7 @@ view Caption() {
           "ringing"
         }
       </span>
+      <Borrowings chime={chime}/>
     } else if player.minute == minutes_a_day {
       <span>"The day is done."</span>
     } else if player.is_playing_day {
@@ -39,4 +40,21 @@ view Caption() {
       <span>"Eight bells, one barrel, and a whole day to ring."</span>
     }
   </div>
+}
+
+// The tune's notes, each with a stripe for every other chime that uses the same step.
+view Borrowings(chime: Chime) {
+  <ol class="borrowings color-{chime.id}" aria-hidden="true">
+    for at, note in chime.notes key at {
+      <li class.now={player.note == at}>
+        <b>{note.letter}</b>
+        <div class="stripes">
+          for index in player.sharers.get(at) else [] {
+            other = player.chimes.get(index) else continue
+            <i class="color-{other.id}" data-tip="Shared with {other.title()}"></i>
+          }
+        </div>
+      </li>
+    }
+  </ol>
 }
