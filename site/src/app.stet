@@ -4,6 +4,7 @@ import widgets/tooltips
 import ./state/belfry { Belfry, WebAudio }
 import ./state/workshop
 import ./views/barrel_panel { BarrelPanel }
+import ./views/chart { Chart }
 import ./views/chime_list { ChimeList }
 import ./views/editor { Editor }
 import ./views/stage { Stage }
@@ -47,6 +48,7 @@ view Page() {
         <BarrelPanel/>
       </div>
       <Suggestions/>
+      <Chart/>
     </main>
     <toasts.ToastList/>
     <tooltips.Tooltips/>

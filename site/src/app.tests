@@ -47,3 +47,18 @@ test "the browser's own audio takes the bells without complaint" {
   wait(1s)
   expect tab.is_visible("ringing")
 }
+
+test "the chart writes each chime under its steps, and goes on past the seam" {
+  tab = open_tab("/")
+  expect tab.texts(css(".chart .pin:not(.again) .letter")).join(" ") == castle_pins
+  expect tab.texts(css(".chart .again .letter")) == ["E", "D", "C"]
+  expect tab.count(css(".chart .overlap")) == 16 + 3
+
+  // Lunch follows 3 steps of the half hour and 5 of the third quarter.
+  lunch = ".tune.color-5"
+  expect tab.texts(css(".tune.color-5 .letter")).join(" ") == "E F D G G A B C'"
+  expect tab.attribute(css(lunch), "data-tip") == "Lunch, from step 9"
+  expect tab.attribute(css(lunch), "transform") == "translate({9 * 26} {56 + 2 * 28})"
+  tab.click(css(lunch))
+  expect tab.value("Name") == "Lunch"
+}

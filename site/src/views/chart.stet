@@ -1,0 +1,88 @@
+// The barrel unrolled, with each chime written under the steps that it reads.
+import ../rules/notes
+import ../rules/sharing { Arc }
+import ../state/player
+import ../state/workshop
+
+const step_width = 26
+const row_height = 28
+const rows_top = 56
+
+// There's room to the left of the first step for a start mark.
+fn left_of(column: Int) -> Int { (column + 1) * step_width }
+
+fn middle_of(column: Int) -> Int { left_of(column) + step_width / 2 }
+
+pub view Chart() {
+  live size = workshop.barrel.size()
+  live arcs = sharing.arcs(workshop.barrel, workshop.tunes)
+
+  // The chart goes on past the seam for as long as any chime does.
+  live columns = max(@arcs.map(arc => arc.start + arc.length).max() else 0, @size)
+  live width = left_of(@columns) + 8
+  live height = rows_top + @arcs.size * row_height
+
+  if @size == 0 { return }
+  <section class="panel" aria-label="The barrel, unrolled">
+    <header>
+      <h2>"The barrel, unrolled"</h2>
+      <p class="muted">"Each column is one step. Chimes that share a column share its pin."</p>
+    </header>
+    <div class="scroller" tabindex="0" role="group" aria-label="Pinning chart">
+      <svg
+        class="chart"
+        viewBox="0 0 {@width} {@height}"
+        style.min-width="{@width * 3 / 4}px"
+        style.max-width="{@width * 5 / 4}px"
+        role="img"
+        aria-label="The barrel reads {notes.spell(workshop.barrel.pins)}"
+      >
+        <Pins columns={@columns} height={@height}/>
+        for row, arc in @arcs {
+          <ChimeRow arc={arc} top={rows_top + row * row_height}/>
+        }
+      </svg>
+    </div>
+  </section>
+}
+
+view Pins(columns: Size, height: Int) {
+  live size = workshop.barrel.size()
+  live readers = sharing.readers(workshop.barrel, workshop.tunes)
+
+  if @size == 0 { return }
+  for column, note in workshop.barrel.read(0, columns) key column {
+    step = column % @size
+    if @readers[step] > 1 {
+      <rect class="overlap" x={left_of(column) + 1} y="44" width={step_width - 2} height={height - 44}/>
+    }
+    if step == 0 {
+      <line class="seam" x1={left_of(column)} x2={left_of(column)} y1="0" y2={height}/>
+    }
+    <g class="pin" class.again={column >= @size}>
+      <text class="step-number" x={middle_of(column)} y="8">"{step + 1}"</text>
+      <rect x={left_of(column) + 1} y="18" width={step_width - 2} height="28" rx="4"/>
+      <text class="letter" x={middle_of(column)} y="32">{note.letter}</text>
+    </g>
+  }
+}
+
+view ChimeRow(arc: Arc, top: Int) {
+  chime = workshop.current.chimes.get(arc.index) else return
+  <g
+    class="tune color-{chime.id}"
+    role="presentation"
+    transform="translate({left_of(arc.start)} {top})"
+    data-tip="{chime.title()}, from step {arc.start + 1}"
+    on.click={workshop.select(chime.id)}
+  >
+    <rect class="bar" width={arc.length * step_width} height="23" rx="5"/>
+    <circle cx="-13" cy="11.5" r="9.5"/>
+    <text class="start" x="-13" y="12">"{arc.index + 1}"</text>
+    for at, note in chime.notes key at {
+      is_now = player.note_of(chime.id) == at
+      if is_now { <rect class="playhead" x={at * step_width} width={step_width} height="23" rx="5"/> }
+      <text class="letter" class.now={is_now} x={at * step_width + step_width / 2} y="12">{note.letter}</text>
+    }
+  </g>
+}
