@@ -18,6 +18,7 @@ var is_typing = false
 pub live current = @saved.value
 pub live tunes = @current.tunes()
 pub live barrel = Barrel(@tunes)
+pub live is_example = Example.all.any(example => example.score() == @current)
 pub live can_undo = @history.can_undo()
 pub live can_redo = @history.can_redo()
 

@@ -54,7 +54,13 @@ view Pins(columns: Size, height: Int) {
   for column, note in workshop.barrel.read(0, columns) key column {
     step = column % @size
     if @readers[step] > 1 {
-      <rect class="overlap" x={left_of(column) + 1} y="44" width={step_width - 2} height={height - 44}/>
+      <rect
+        class="overlap"
+        x={left_of(column) + 1}
+        y="44"
+        width={step_width - 2}
+        height={height - 44}
+      />
     }
     if step == 0 {
       <line class="seam" x1={left_of(column)} x2={left_of(column)} y1="0" y2={height}/>
@@ -69,6 +75,7 @@ view Pins(columns: Size, height: Int) {
 
 view ChimeRow(arc: Arc, top: Int) {
   chime = workshop.current.chimes.get(arc.index) else return
+
   <g
     class="tune color-{chime.id}"
     role="presentation"
@@ -81,8 +88,12 @@ view ChimeRow(arc: Arc, top: Int) {
     <text class="start" x="-13" y="12">"{arc.index + 1}"</text>
     for at, note in chime.notes key at {
       is_now = player.note_of(chime.id) == at
-      if is_now { <rect class="playhead" x={at * step_width} width={step_width} height="23" rx="5"/> }
-      <text class="letter" class.now={is_now} x={at * step_width + step_width / 2} y="12">{note.letter}</text>
+      if is_now {
+        <rect class="playhead" x={at * step_width} width={step_width} height="23" rx="5"/>
+      }
+      <text class="letter" class.now={is_now} x={at * step_width + step_width / 2} y="12">
+        {note.letter}
+      </text>
     }
   </g>
 }

@@ -1,8 +1,10 @@
 // The buttons that act on the whole clock.
 import icons { Icon }
+import widgets/dialog
 import widgets/menus
 import widgets/toasts
 import ../rules/examples { Example }
+import ../state/links
 import ../state/workshop
 
 fn open_example(example: Example) {
@@ -37,5 +39,18 @@ pub view Toolbar() {
         <menus.MenuItem on.click={open_example(example)}>{example.title}</menus.MenuItem>
       }
     </menus.Menu>
+    <button class="ghost" on.click={links.copy_link()}><Icon name={icons.link}/>"Copy link"</button>
   </div>
+  if links.offered is not none { <Offer/> }
+}
+
+view Offer() {
+  <dialog.AlertDialog class="confirm" aria-label="Open the link" on.close={links.decline_offer()}>
+    <h2>"Open the chimes in this link?"</h2>
+    <p>"They’ll take the place of the ones that you’ve written."</p>
+    <div class="confirm-buttons">
+      <button on.click={links.decline_offer()}>"Keep mine"</button>
+      <button class="primary" on.click={links.accept_offer()}>"Open them"</button>
+    </div>
+  </dialog.AlertDialog>
 }
