@@ -38,14 +38,17 @@ pub fn place(barrel: Barrel, tunes: [Tune], index: Size) -> Place {
   tune = tunes[index]
   if tune.is_empty() { return :nowhere }
 
-  // Of two tunes that are the same, the later is said to be inside the earlier.
+  // Of the tunes that contain it, this names one whose steps it really uses. Of two that are the
+  // same, the later is said to be inside the earlier.
+  shared_with = sharers(barrel, tunes, index)
   for other, whole in tunes {
+    if not shared_with.all(others => others.has(other)) { continue }
     if is_inside(tune, whole) and (whole.size > tune.size or other < index) {
       return :inside(other)
     }
   }
 
-  :pinned(sharers(barrel, tunes, index).count(others => not others.is_empty()))
+  :pinned(shared_with.count(others => not others.is_empty()))
 }
 
 // An arc for each tune that has notes, in the order of their start marks.

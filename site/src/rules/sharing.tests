@@ -23,3 +23,9 @@ test "arcs that meet across the seam get different lanes, and a free lane is use
   apart: Tunes = [tune("C D"), tune("E F")]
   expect arcs(Barrel(apart), apart).map(arc => arc.lane) == [0, 0]
 }
+
+test "a tune that's in two others is said to be inside the one whose pins it uses" {
+  tunes: Tunes = [tune("A C D B B"), tune("F C D G"), tune("C D")]
+  barrel = Barrel(tunes)
+  expect barrel.starts[2] == barrel.starts[1] + 1 and place(barrel, tunes, 2) == :inside(1)
+}

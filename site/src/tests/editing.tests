@@ -59,7 +59,7 @@ test "a chime can be renamed and retimed, and a cleared time is put back" {
   tab.type("Rings", "Every quarter to")
   tab.type("Name", "")
   expect tab.texts(css(".selected strong, .selected time")) == ["Unnamed chime", "hourly :45"]
-  expect not tab.is_visible("At")
+  expect not tab.is_visible("At") and tab.is_visible("Quiet from 20:00 to 08:00")
 }
 
 test "chimes can be added until there are ten" {

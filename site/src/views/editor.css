@@ -18,3 +18,4 @@ label input, label select { color: var(--ink); font-size: 0.95rem }
 .notes input { font-family: var(--font-mono, monospace) }
 .mistake { flex: 1 1 100%; font-size: 0.85rem }
 .mistake:empty { position: absolute }
+.hours { align-self: end; padding-bottom: 0.4rem; color: var(--faint); font-size: 0.85rem }

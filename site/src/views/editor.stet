@@ -1,5 +1,6 @@
 // The form for the selected chime.
 import icons { Icon }
+import ../rules/day { first_hourly_time, hourly_curfew }
 import ../rules/notes { Tune, read_tune, spell }
 import ../rules/score { Chime, Repeat, clock_text, max_name_bytes, read_clock }
 import ../state/player
@@ -65,6 +66,8 @@ view Timing(chime: Chime) {
   </label>
   if chime.repeat == :daily {
     <TimeField chime={chime}/>
+  } else {
+    <p class="hours">"Quiet from {clock_text(hourly_curfew)} to {clock_text(first_hourly_time)}"</p>
   }
 }
 
@@ -115,8 +118,9 @@ view NotesField(chime: Chime) {
   live mistake = @draft?.mistake else ""
 
   <label class="notes">
-    "Notes"
+    "Notes: press the grid, or type them here"
     <input
+      aria-label="Notes"
       placeholder="C E G - C'"
       autocomplete="off"
       autocapitalize="characters"

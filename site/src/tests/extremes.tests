@@ -1,0 +1,53 @@
+import json
+import random
+import test_tabs { BrowserTab, css, open_tab, wait }
+import ../rules/notes { Note }
+import ../rules/score { Chime, Score }
+import ../state/belfry { Belfry }
+import ./listener { Listener, heard }
+
+with test_tabs, Belfry = Listener {}
+
+// Ten hourly chimes of sixteen notes, with the longest names.
+fn open_fullest_clock() -> BrowserTab {
+  var fullest = Score(), dice = random.new(1)
+  while fullest.add("W".repeat(30)) is some(id) {
+    notes = List.filled_by(16, _ => Note.all[dice.below(Note.all.size)])
+    fullest.update(Chime { ..fullest.chimes[id], notes, repeat: :half_past })
+  }
+
+  tab = open_tab("/")
+  tab.store(:local, "chimes", json.encode(fullest))
+  tab
+}
+
+test "the fullest clock gets its suggestions, and fits a phone while it plays" {
+  set_time_limit(120s)
+  tab = open_fullest_clock()
+  tab.resize(360, 740)
+  tab.click("Play the day")
+  wait(1s)
+  expect tab.texts(css(".totals dd"))[0] == "160" and tab.count(css(".saving")) == 4
+  expect not tab.overflows_horizontally(css("html"))
+  expect not tab.overflows_horizontally(css(".caption"))
+}
+
+test "a barrel of one step goes round once for each note" {
+  tab = open_tab("/")
+  tab.click("Start from")
+  tab.click("A bare barrel")
+  tab.click("Add a chime")
+  expect tab.is_disabled("Ring it")
+  tab.type("Notes", "G G G")
+  tab.click("Ring it")
+  wait(3s)
+  expect heard() == "G G G" and tab.texts(css(".totals dd")) == ["3", "1", "2"]
+}
+
+test "pressing things at random breaks nothing" {
+  set_time_limit(120s)
+  tab = open_tab("/")
+  tab.set_frame_rate(4)
+  tab.click("Play the day")
+  tab.run_random_steps(150)
+}
