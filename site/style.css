@@ -57,8 +57,9 @@ html, body, .page { background: var(--night); color: var(--ink) }
 
   > header { display: flex; flex-wrap: wrap; align-items: baseline; justify-content: space-between; gap: 0.25rem 1rem }
   h2 { margin: 0; font: 600 1.3rem var(--font-heading) }
-  p { margin: 0 }
 }
+
+:where(.panel) p { margin: 0 }
 
 /* A chime's number, which is also its start mark on the barrel. */
 .mark {

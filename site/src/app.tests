@@ -27,7 +27,7 @@ test "the barrel shows its pins, its size and the saving" {
   tab = open_tab("/")
   expect tab.texts(css(".ring .step text")).join(" ") == castle_pins
   expect tab.count(css(".ring .step circle")) == 38 and tab.count(css(".ring .shared")) == 16
-  expect tab.texts(css(".ring .arc text")) == ["4", "5", "6", "7", "8", "1", "2", "3"]
+  expect tab.texts(css(".ring .start text")) == ["4", "5", "6", "7", "8", "1", "2", "3"]
   expect tab.texts(css(".ring .size")) == ["39"]
   expect tab.texts(css(".totals dd")) == ["58", "39", "19"]
 }
@@ -37,8 +37,8 @@ test "an arc runs from its chime's first step to its last" {
   tab.click("Edit Half hour")
 
   // It has steps 0 to 5 of 39, whose middles are 4.6 and 50.8 degrees from the seam.
-  expect tab.attribute(css(".arc.selected path"), "d")
-    == "M 11.3 -139.5 A 140 140 0 0 1 108.4 -88.5"
+  expect tab.attribute(css(".arc.selected"), "d") == "M 11.3 -139.5 A 140 140 0 0 1 108.4 -88.5"
+  expect tab.attribute(css(".ring .start.color-3"), "transform") == "translate(11.3 -139.5)"
 }
 
 test "the browser's own audio takes the bells without complaint" {

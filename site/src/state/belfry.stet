@@ -28,10 +28,12 @@ fn connect() -> Speaker {
   tone.copy_to_channel(Float32Array(samples), 0)
 
   // At speed, dozens of bells are dying away at once, and their sum would clip.
-  input = GainNode(context, gain: 0.4)
+  input = GainNode(context, gain: 0.3)
   limiter = DynamicsCompressorNode(context, threshold: -14, ratio: 12)
+  output = GainNode(context, gain: 0.85)
   input.connect(limiter)
-  limiter.connect(context.destination)
+  limiter.connect(output)
+  output.connect(context.destination)
   Speaker { context, tone, input }
 }
 

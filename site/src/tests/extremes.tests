@@ -39,6 +39,7 @@ test "a barrel of one step goes round once for each note" {
   tab.click("Add a chime")
   expect tab.is_disabled("Ring it")
   tab.type("Notes", "G G G")
+  expect tab.texts(css(".chimes small")) == ["3 notes, in more than one turn"]
   tab.click("Ring it")
   wait(3s)
   expect heard() == "G G G" and tab.texts(css(".totals dd")) == ["3", "1", "2"]

@@ -54,7 +54,7 @@ test "pausing in the middle of a chime loses no note and repeats none" {
   wait(1500ms)
   tab.click("Pause")
   wait(5s)
-  expect heard() == "C E" and caption(tab) == "06:30 Open the gates ringing"
+  expect heard() == "C E" and caption(tab) == "06:30 Open the gates paused"
   tab.click("Play on")
   wait(2s)
   expect heard() == "C E G C' G C'"

@@ -60,7 +60,7 @@ test "each edit saves what its card said, until none is left" {
 
   expect barrel_size(tab) < 9
   expect tab.is_visible(
-    "No single note can be changed, added or dropped to make this barrel smaller."
+    "Short of silencing a chime, no single-note edit makes this barrel smaller."
   )
 }
 

@@ -27,4 +27,3 @@ button.plain {
 strong, small { overflow: hidden; text-overflow: ellipsis; white-space: nowrap }
 small { grid-column: span 2 }
 time, small { color: var(--faint); font-size: 0.8rem; font-variant-numeric: tabular-nums }
-.add { margin-top: auto }

@@ -70,6 +70,7 @@ fn whereabouts(index: Size, chime: Chime) -> Text {
   match sharing.place(workshop.barrel, workshop.tunes, index) {
     :nowhere => "No notes yet"
     :inside(host) => "Free, inside {workshop.current.chimes[host].title()}"
+    :pinned(_) if chime.notes.size > workshop.barrel.size() => "{notes}, in more than one turn"
     :pinned(0) => "{notes}, none shared"
     :pinned(shared) => "{notes}, {shared} shared"
   }

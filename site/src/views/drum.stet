@@ -1,6 +1,6 @@
 // The barrel as the machine shows it, lying on its side, with a track of pins under each bell.
 import math { pi, tau }
-import ../rules/notes { Note }
+import ../rules/notes { Note, bells }
 import ../state/player
 
 const axle_y = 226.0
@@ -11,7 +11,7 @@ const pin_length = 6.0
 // Angles are measured up from the side that faces the viewer. The rods meet the pins at this one.
 const reading_angle = 0.85
 
-pub fn track_x(bell: Note) -> F64 { 36.0 + 67.0 * F64(Int(bell)) }
+pub fn track_x(bell: Note) -> F64 { 103.0 + 67.0 * F64(bells.find(bell) else 0) }
 
 // A barrel with fewer steps is drawn thinner.
 fn radius_for(size: Size) -> F64 { (26.0 + F64(size)).clamp(32.0, 66.0) }

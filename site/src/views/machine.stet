@@ -9,6 +9,9 @@ const crank_length = 27.0
 const rod_travel = 8.0
 const cocked_degrees = 17.0
 
+const bell_outline =
+  "M -23 60 C -15 52 -15 42 -14 28 C -13 8 13 8 14 28 C 15 42 15 52 23 60 L 23 64 Q 0 69 -23 64 Z"
+
 pub view Machine() {
   <svg
     class="machine"
@@ -51,15 +54,8 @@ view Bell(bell: Note) {
   >
     <circle class="ripple" cy="38" r={62.0 - 34.0 * @shiver} opacity={@shiver * @shiver * 0.8}/>
     <rect class="iron" x="-3" width="6" height="14"/>
-    <path
-      fill="url(#bell-metal)"
-      d="M -23 60 C -15 52 -15 42 -14 28 C -13 8 13 8 14 28 C 15 42 15 52 23 60 L 23 64 Q 0 69 -23 64 Z"
-    />
-    <path
-      class="glow"
-      opacity={@shiver * 0.7}
-      d="M -23 60 C -15 52 -15 42 -14 28 C -13 8 13 8 14 28 C 15 42 15 52 23 60 L 23 64 Q 0 69 -23 64 Z"
-    />
+    <path fill="url(#bell-metal)" d={bell_outline}/>
+    <path class="glow" opacity={@shiver * 0.7} d={bell_outline}/>
     <text y="47">{bell.letter}</text>
   </g>
 }

@@ -12,10 +12,11 @@ text { text-anchor: middle }
 
 .step { fill: #c2aa78; font-size: 12px }
 .step.shared { fill: #fff6dd; font-weight: 700 }
-.step text, .arc text { dominant-baseline: central }
+.step text, .start text { dominant-baseline: central }
 
-.arc { cursor: pointer }
-.arc path { fill: none; stroke: var(--chime); stroke-linecap: round; opacity: 0.55 }
-.arc:hover path, .arc.ringing path, .arc.selected path { opacity: 1 }
-.arc circle { fill: var(--chime); stroke: var(--panel); stroke-width: 1.5 }
-.arc text { fill: var(--night); font-size: 11px; font-weight: 700 }
+.arc { fill: none; stroke: var(--chime); stroke-linecap: round; opacity: 0.55; cursor: pointer }
+.arc:hover, .arc.ringing, .arc.selected { opacity: 1 }
+
+.start { pointer-events: none }
+.start circle { fill: var(--chime); stroke: var(--panel); stroke-width: 1.5 }
+.start text { fill: var(--night); font-size: 11px; font-weight: 700 }

@@ -34,6 +34,9 @@ pub view Ring() {
     for arc in @arcs {
       <ChimeArc arc={arc} size={@size} width={@lane_width}/>
     }
+    for arc in @arcs {
+      <StartMark arc={arc} size={@size} width={@lane_width}/>
+    }
     <text class="size" y="4">"{@size}"</text>
     <text class="unit" y="30">
       if @size == 1 { "step round" } else { "steps round" }
@@ -75,26 +78,33 @@ view Steps() {
   }
 }
 
+fn lane_radius(arc: Arc, width: F64) -> F64 { first_lane_radius + F64(arc.lane) * width }
+
 view ChimeArc(arc: Arc, size: Size, width: F64) {
   chime = workshop.current.chimes.get(arc.index) else return
-  radius = first_lane_radius + F64(arc.lane) * width
-  from = turns_to(F64(arc.start), size)
-  mark = point(radius, from)
 
   // A tune that goes round more than once is drawn once round.
-  sweep = F64(min(arc.length, size) - 1) / F64(size)
+  sweep = min(F64(arc.length - 1) / F64(size), 0.999)
 
-  <g
+  <path
     class="arc color-{chime.id}"
     class.selected={workshop.selected?.id == chime.id}
     class.ringing={player.note_of(chime.id) is not none}
+    d={arc_path(lane_radius(arc, width), turns_to(F64(arc.start), size), sweep)}
+    stroke-width={width * 0.55}
     role="presentation"
     data-tip={chime.title()}
     on.click={workshop.select(chime.id)}
-  >
-    <path d={arc_path(radius, from, sweep)} stroke-width={width * 0.55}/>
-    <circle cx={mark.x} cy={mark.y} r={max(width * 0.48, 6.5)}/>
-    <text x={mark.x} y={mark.y}>"{arc.index + 1}"</text>
+  />
+}
+
+view StartMark(arc: Arc, size: Size, width: F64) {
+  chime = workshop.current.chimes.get(arc.index) else return
+  at = point(lane_radius(arc, width), turns_to(F64(arc.start), size))
+
+  <g class="start color-{chime.id}" transform="translate({pair(at)})">
+    <circle r={max(width * 0.48, 6.5)}/>
+    <text>"{arc.index + 1}"</text>
   </g>
 }
 

@@ -23,7 +23,9 @@ view Caption() {
     if player.chime is some(chime) {
       <strong class="color-{chime.id}">{chime.title()}</strong>
       <span>
-        if player.note is none {
+        if not player.is_moving {
+          "paused"
+        } else if player.note is none {
           "winding to its start mark"
         } else if player.kind == :trial {
           "as it would be with the edit"

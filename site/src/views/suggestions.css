@@ -9,11 +9,19 @@ header p { font-size: 0.85rem }
 ol {
   display: grid;
   flex: 1;
-  grid-template-columns: repeat(auto-fill, minmax(16rem, 1fr));
+  grid-template-columns: repeat(4, minmax(0, 1fr));
   gap: 0.75rem;
   margin: 0;
   padding: 0;
   list-style: none;
+}
+
+@media (max-width: 75rem) {
+  ol { grid-template-columns: repeat(2, minmax(0, 1fr)) }
+}
+
+@media (max-width: 40rem) {
+  ol { grid-template-columns: minmax(0, 1fr) }
 }
 
 li {

@@ -8,6 +8,7 @@ import ../state/workshop
 const most_shown = 4
 
 pub view Suggestions() {
+  if workshop.barrel.size() == 0 { return }
   <section class="panel suggestions" aria-label="Suggestions" tabindex="-1">
     <header>
       <h2>"One note from a smaller barrel"</h2>
@@ -18,7 +19,7 @@ pub view Suggestions() {
     match advisor.suggestions {
       none => <p class="nothing waiting">"Trying every single-note edit…"</p>
       some(found) if found.is_empty() => <p class="nothing">
-        "No single note can be changed, added or dropped to make this barrel smaller."
+        "Short of silencing a chime, no single-note edit makes this barrel smaller."
       </p>
       some(found) => <ol>
         for suggestion in found[..min(found.size, most_shown)] key suggestion.index {
