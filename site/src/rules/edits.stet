@@ -44,7 +44,9 @@ pub fn apply(change: Edit, tune: Tune) -> Tune? {
   Tune.of(notes)
 }
 
-pub fn is_audible(tune: [Note]) -> Bool { tune.any(note => note != :rest) }
+pub spec fn has_a_bell(tune: [Note]) -> Bool {
+  any note in tune { note.semitones is not none }
+}
 
 pub fn replaced(tunes: Tunes, index: Size, tune: Tune) -> Tunes {
   require index < tunes.size
@@ -65,7 +67,7 @@ pub spec fn steps_saved(tunes: Tunes, index: Size, edited: Tune) -> Int {
 pub spec fn is_honest(suggestion: Suggestion, tunes: Tunes) -> Bool {
   suggestion.index < tunes.size
     and apply(suggestion.change, tunes[suggestion.index]) == suggestion.edited
-    and is_audible(suggestion.edited)
+    and has_a_bell(suggestion.edited)
     and suggestion.saves > 0
     and suggestion.saves == steps_saved(tunes, suggestion.index, suggestion.edited)
 }
@@ -74,7 +76,7 @@ pub spec fn is_honest(suggestion: Suggestion, tunes: Tunes) -> Bool {
 pub spec fn saves_at_most(tunes: Tunes, index: Size, change: Edit, limit: Int) -> Bool {
   require index < tunes.size
 
-  if apply(change, tunes[index]) is some(edited) and is_audible(edited) {
+  if apply(change, tunes[index]) is some(edited) and has_a_bell(edited) {
     steps_saved(tunes, index, edited) <= limit
   }
 }
@@ -119,7 +121,7 @@ pub fn best_edit(tunes: Tunes, index: Size) -> Suggestion? {
   var best: Suggestion? = none
   for change in all_edits(tune.size).sorted_by(change => disturbance(change, tune)) {
     edited = apply(change, tune) else continue
-    if not is_audible(edited) { continue }
+    if edited.all(note => note == :rest) { continue }
     saves = size - steps_needed(replaced(tunes, index, edited))
     if saves > (best?.saves else 0) { best = Suggestion { index, change, edited, saves } }
   }
