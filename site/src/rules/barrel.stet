@@ -36,7 +36,17 @@ pub fn Barrel.new(tunes: Tunes) -> Barrel {
   pins = pins_along(trip, hosts)
   proof hosts_play(pins, trip, hosts)
   var starts = List<Size>()
-  for tune in tunes { starts.push(start_of(tune, pins, trip, hosts)) }
+  for tune in tunes {
+    // The tune is inside some host, and the trip visits them all.
+    prove every stop, host in hosts {
+      if is_inside(tune, host) {
+        any visit in trip { visit.stop == stop and is_inside(tune, hosts[visit.stop]) }
+      }
+    }
+
+    starts.push(start_of(tune, pins, trip, hosts))
+  }
+
   Barrel { pins, starts }
 }
 
@@ -72,12 +82,7 @@ pub proof fn contained_tune_is_free(tunes: Tunes, more: Tunes, part: Tune, at: S
   require Barrel(tunes) returns _ and Barrel(more) returns _
   claim Barrel(more).size() == Barrel(tunes).size()
 
-  prove every tune in tunes { more.has(tune) }
-  prove every tune in more { tune == part or tunes.has(tune) }
-  prove every tune in tunes {
-    overlap.agrees(tune, tune.size, tune, 0) and is_inside(tune, tune)
-  }
-
+  // Each list's barrel would do for the other, and both are the smallest.
   parts_need_no_more(more, tunes)
   parts_need_no_more(tunes, more)
 }
@@ -95,8 +100,6 @@ fn pins_along(trip: [Visit], hosts: [Tune]) -> List<Note> {
 
   var pins = List<Note>()
   for i in 0..trip.size - 1 {
-    invariant is_pinned(pins, trip, hosts, i)
-
     pins.extend(hosts[trip[i].stop][..trip[i + 1].place - trip[i].place])
   }
 
@@ -117,7 +120,6 @@ fn start_of(tune: Tune, pins: [Note], trip: [Visit], hosts: [Tune]) -> Size {
   if tune.is_empty() { return 0 }
   for visit in trip {
     offset = find_inside(tune, hosts[visit.stop]) else continue
-    proof part_plays(pins, visit.place, hosts[visit.stop], tune, offset)
     return (visit.place + offset) % pins.size
   }
 

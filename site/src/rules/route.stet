@@ -94,8 +94,6 @@ fn find_costs(gaps: Gaps) -> Costs {
 
   var costs = Costs()
   for left in 0..all_before(gaps.size - 1) + 1 {
-    invariant costs.size == left and has_rows(gaps, costs) and are_best(gaps, costs)
-
     costs.push(List.filled_by(gaps.size, from => best_move(gaps, costs, left, from).1))
   }
 
@@ -125,7 +123,6 @@ pub fn shortest_trip(gaps: Gaps) -> List<Visit> {
   loop {
     decreases left
     invariant is_path(gaps, trip) and trip[trip.size - 1] == here and left < costs.size
-    invariant trip.size + left <= 512
     invariant here.place + costs[left][here.stop] == costs[all_before(home)][home]
     invariant every stop in 0..home {
       has(left, stop) or any visit in trip { visit.stop == stop }

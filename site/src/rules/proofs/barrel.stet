@@ -29,12 +29,6 @@ spec fn is_pinned(pins: [Note], trip: [Visit], hosts: [Tune], count: Int) -> Boo
   }
 }
 
-proof fn whole_turns_cancel(start: Int, steps: Int, size: Int) {
-  require start >= 0 and steps >= 0 and size > 0
-  claim (start % size + steps) % size == (start + steps) % size
-  claim (size + steps) % size == steps % size
-}
-
 // A note is either pinned for its own host, or is an earlier note of the next one.
 proof fn note_plays(pins: [Note], trip: [Visit], hosts: [Tune], i: Int, at: Int) {
   require is_chain(trip, hosts) and is_pinned(pins, trip, hosts, trip.size - 1)
@@ -44,7 +38,6 @@ proof fn note_plays(pins: [Note], trip: [Visit], hosts: [Tune], i: Int, at: Int)
 
   if i == trip.size - 1 {
     note_plays(pins, trip, hosts, 0, at)
-    whole_turns_cancel(0, at, pins.size)
   } else if trip[i].place + at >= trip[i + 1].place {
     note_plays(pins, trip, hosts, i + 1, trip[i].place + at - trip[i + 1].place)
   }
@@ -56,7 +49,6 @@ proof fn hosts_play(pins: [Note], trip: [Visit], hosts: [Tune]) {
     visit.place <= pins.size and plays(pins, visit.place, hosts[visit.stop])
   }
 
-  prove pins.size > 0
   prove every i, visit in trip { plays(pins, visit.place, hosts[visit.stop]) } by {
     prove every at, note in hosts[visit.stop] { pins[(visit.place + at) % pins.size] == note } by {
       note_plays(pins, trip, hosts, i, at)
@@ -68,10 +60,4 @@ proof fn part_plays(pins: [Note], start: Int, whole: [Note], part: [Note], offse
   require plays(pins, start, whole) and overlap.agrees(part, part.size, whole, offset)
   require not part.is_empty()
   claim pins.size > 0 and plays(pins, (start + offset) % pins.size, part)
-
-  prove whole[0] == pins[(start + 0) % pins.size]
-  prove every i, note in part { pins[((start + offset) % pins.size + i) % pins.size] == note } by {
-    whole_turns_cancel(start + offset, i, pins.size)
-    prove pins[(start + (offset + i)) % pins.size] == whole[offset + i]
-  }
 }

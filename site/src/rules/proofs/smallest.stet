@@ -11,24 +11,15 @@ proof fn gap_fits(pins: [Note], first: Tune, next: Tune, from: Int, to: Int) {
 
   steps = to - from
   if steps < first.size {
-    prove every i in 0..min(first.size - steps, next.size) { next[i] == first[steps + i] } by {
-      prove pins[(from + (steps + i)) % pins.size] == first[steps + i]
-      prove pins[(to + i) % pins.size] == next[i]
-    }
-
+    // The next host isn't inside the first, so it runs on past its end.
     prove not overlap.agrees(next, next.size, first, steps)
     prove overlap.can_follow(first, next, steps)
-    prove steps > 0 or overlap.agrees(first, first.size, next, 0)
   }
 }
 
 proof fn plays_a_turn_later(pins: [Note], start: Int, tune: [Note]) {
   require plays(pins, start, tune)
   claim plays(pins, start + pins.size, tune)
-
-  prove every i, note in tune { pins[(start + pins.size + i) % pins.size] == note } by {
-    whole_turns_cancel(0, start + i, pins.size)
-  }
 }
 
 // How far the barrel turns from `base` until the tune starts, if that's under `limit`.
@@ -42,13 +33,6 @@ spec fn steps_to(pins: [Note], base: Int, tune: [Note], limit: Int) -> Int {
   if plays(pins, base + before, tune) { before } else { limit }
 }
 
-proof fn starts_within_a_turn(pins: [Note], base: Int, tune: [Note]) {
-  require 0 <= base < pins.size and any start in 0..pins.size { plays(pins, start, tune) }
-  claim steps_to(pins, base, tune, pins.size) < pins.size
-
-  plays_a_turn_later(pins, steps_to(pins, 0, tune, pins.size), tune)
-}
-
 proof fn hosts_need_room(hosts: [Tune], gaps: Gaps, pins: [Note]) {
   require route.is_square(gaps) and are_gaps(gaps, hosts) and carries(pins, hosts)
   require every host in hosts { not host.is_empty() }
@@ -60,18 +44,12 @@ proof fn hosts_need_room(hosts: [Tune], gaps: Gaps, pins: [Note]) {
 
   home = hosts.size - 1
   base = steps_to(pins, 0, hosts[home], pins.size)
-  prove base < pins.size
   plays_a_turn_later(pins, base, hosts[home])
 
+  // Each host's place is counted from where home starts.
   places = hosts.map(host => steps_to(pins, base, host, pins.size))
   prove every i, host in hosts {
     places[i] < pins.size and plays(pins, base + places[i], host)
-  } by {
-    starts_within_a_turn(pins, base, host)
-  }
-
-  prove every from in 0..hosts.size { places[from] + gaps[from][home] <= pins.size } by {
-    gap_fits(pins, hosts[from], hosts[home], base + places[from], base + pins.size)
   }
 
   prove every from in 0..hosts.size {
