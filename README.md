@@ -42,7 +42,7 @@ The rest is only tested:
 - That a day rings each chime at its time, and that each hammer falls as its own pin passes.
 - The bell's pitch, reading typed notes, saving, Undo and links.
 
-No test judges how the bells sound, or where on the side view each pin is drawn.
+No test judges whether the bells sound good.
 
 ## Where the brief was silent
 

@@ -62,3 +62,24 @@ test "the chart writes each chime under its steps, and goes on past the seam" {
   tab.click(css(lunch))
   expect tab.value("Name") == "Lunch"
 }
+
+test "the machine has the first pin just short of its own bell's rod, and the near start marks" {
+  tab = open_tab("/")
+  expect tab.attribute(css(".pin[data-step='1']"), "transform") == "translate(237 0)"
+  expect tab.attribute(css("g:has(> .hammer[data-bell=E])"), "transform") == "translate(237 0)"
+
+  // The rods are at a height of 172.7, and half a step of 39 is 3.9 below that.
+  height = tab.attribute(css(".pin[data-step='1'] circle"), "cy")?.to_float()
+  expect height?.to_fixed(1) == "176.6"
+
+  // The last four steps and the first fifteen face the viewer.
+  expect tab.texts(css(".machine .start")) == ["3", "4", "5", "6", "7"]
+}
+
+test "the timeline marks each ringing at its time" {
+  tab = open_tab("/")
+  expect tab.count(css(".cue")) == 4 * 12 + 4
+  tab.type("At", "18:00")
+  expect tab.attribute(css(".cue.color-0"), "data-tip") == "Open the gates, 18:00"
+  expect tab.attribute(css(".cue.color-0"), "style") == "left: 50%;"
+}

@@ -89,6 +89,7 @@ view Step(step: Size, note: Note, radius: F64) {
     <g
       class="pin color-{player.chime?.id else 0}"
       class.in-tune={player.steps_in_tune.has(step)}
+      data-step={step + 1}
       transform="translate({track_x(note)} 0)"
     >
       <line y1={foot + 1.5} y2={top}/>
