@@ -133,6 +133,7 @@ pub fn best_edit(tunes: Tunes, index: Size) -> Suggestion? {
 pub fn suggest(tunes: Tunes) -> List<Suggestion> {
   // Every suggested edit saves the number of steps it claims.
   claim every suggestion in result { is_honest(suggestion, tunes) }
+  claim every suggestion in result { best_edit(tunes, suggestion.index) == suggestion }
   claim every i in 1..result.size { result[i - 1].saves >= result[i].saves }
   claim every index in 0..tunes.size {
     if best_edit(tunes, index) is some(best) { result.has(best) }

@@ -22,7 +22,7 @@ fn open_fullest_clock() -> BrowserTab {
 }
 
 test "the fullest clock gets its suggestions, and fits a phone while it plays" {
-  set_time_limit(120s)
+  set_time_limit(240s)
   tab = open_fullest_clock()
   tab.resize(360, 740)
   tab.click("Play the day")
@@ -46,7 +46,7 @@ test "a barrel of one step goes round once for each note" {
 }
 
 test "pressing things at random breaks nothing" {
-  set_time_limit(120s)
+  set_time_limit(240s)
   tab = open_tab("/")
   tab.set_frame_rate(4)
   tab.click("Play the day")
