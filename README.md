@@ -53,6 +53,9 @@ No test judges whether the bells sound good.
   those are shown. A tie goes to the edit that's least noticeable. Savings don't add up.
 - Hourly chimes are quiet from 20:00 to 08:00, and are hurried after their first ringing, so that
   the castle's day takes under two minutes. Chimes that are due together ring in the list's order.
+- A day that's stopped, by a change or to hear one chime, goes on from where it was. A chime that was
+  cut short starts over, and one whose last bell was struck is left alone. Setting the clock rings
+  all that's due from that minute on.
 - Between chimes the hammers' tips swing clear, and the barrel winds on to the next start mark.
 
 ## How it works

@@ -6,7 +6,7 @@
 import ./barrel { Barrel }
 import ./day { Cue, Minute }
 import ./notes { Note }
-import ./score { Chimes, Score, minutes_a_day }
+import ./score { Chimes, Id, Score, minutes_a_day }
 
 const stately_step = 340
 const hurried_step = 130
@@ -15,13 +15,23 @@ const longest_winding = 4500
 const ms_a_minute = 11
 const dying_away = 900
 
-// Where the clock and the barrel stand. `step` is the next to reach the hammers.
-pub data Stance { minute: Minute = 0, step: Size = 0 }
+// Where the clock and the barrel stand. `step` is the next to reach the hammers. `rung` has the
+// chimes that have already finished in this minute, since several can be due in one.
+pub data Stance { minute: Minute = 0, step: Size = 0, rung: List<Id> = [] }
+
+fn Stance.is_before(self, cue: Cue, chimes: Chimes) -> Bool {
+  @minute < cue.minute or (@minute == cue.minute and not @rung.has(chimes[cue.index].id))
+}
 
 // One ringing of one chime. `start` goes on counting up past the seam.
 data Act { cue: Cue, start: Size, notes: List<Note>, begins: Int, step_time: Int }
 
 fn Act.ends(self) -> Int { @begins + @notes.size * @step_time }
+
+// To a listener a chime is over with its last bell, though the barrel has a little further to go.
+fn Act.has_rung(self, time: F64) -> Bool {
+  F64(@begins) <= time and strikes_of(self).all(strike => strike.time <= time)
+}
 
 pub data Strike { time: F64, bell: Note }
 
@@ -42,7 +52,7 @@ pub type Performance {
 }
 
 pub fn rest_of_day(score: Score, from: Stance) -> Performance {
-  cues = day.cues(score.chimes).filter(cue => cue.minute >= from.minute)
+  cues = day.cues(score.chimes).filter(cue => from.is_before(cue, score.chimes))
   plan(score, from, cues, minutes_a_day)
 }
 
@@ -146,12 +156,17 @@ pub fn Pose.lift(self, barrel: Barrel, bell: Note) -> F64 {
   max(1.0 - 2.0 * (coming - @position), 0.0)
 }
 
-// Where things come to rest if they're stopped here. The minute rounds up, so that going on from
-// there doesn't ring again a chime that has finished.
-pub fn Pose.stance(self, barrel_size: Size) -> Stance {
-  step = (@position + 0.5).round().to_int() else 0
-  Stance {
-    minute: @minute.ceil().to_int_clamped(0, minutes_a_day),
-    step: step.floor_mod(max(barrel_size, 1)),
+// Where things come to rest if they're stopped at this time. Going on from there starts over a
+// chime that was cut short, and leaves alone those that have finished. The minute rounds up, so
+// that the clock never goes back.
+pub fn Performance.stance_at(self, time: F64) -> Stance {
+  pose = @pose_at(time)
+  minute: Minute = pose.minute.ceil().to_int_clamped(0, minutes_a_day)
+  step = (pose.position + 0.5).round().to_int() else 0
+  var rung: List<Id> = if minute == @from.minute { @from.rung } else { [] }
+  for act in @acts {
+    if act.cue.minute == minute and act.has_rung(time) { rung.push(@chimes[act.cue.index].id) }
   }
+
+  Stance { minute, step: step.floor_mod(max(@barrel.size(), 1)), rung }
 }

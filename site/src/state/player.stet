@@ -83,7 +83,7 @@ pub fn play_day() {
   }
 
   stop()
-  if @resting.minute == minutes_a_day { @resting.minute = 0 }
+  if @resting.minute == minutes_a_day { @resting = Stance { step: @resting.step } }
   begin_day()
 }
 
@@ -92,7 +92,7 @@ pub fn pause() { @is_paused = true }
 pub fn set_clock(to: Minute) {
   was_playing = @is_playing_day
   stop()
-  @resting.minute = to
+  @resting = Stance { minute: to, step: @resting.step }
   if was_playing { begin_day() }
 }
 
@@ -136,7 +136,11 @@ fn begin(started: Kind, show: Performance) {
 }
 
 fn stop() {
-  if @run is some(current) { @resting = @pose.stance(current.show.barrel.size()) }
+  current = @run else return
+  stopped = current.show.stance_at(@elapsed)
+
+  // A chime that's asked for by itself moves the barrel, but is no part of the day.
+  if current.kind == :day { @resting = stopped } else { @resting.step = stopped.step }
   @run = none
 }
 
@@ -146,6 +150,12 @@ task follow_changes {
 
   was_playing = @is_playing_day
   stop()
+
+  // A new chime may have the id of a removed one that had rung. It starts with no notes.
+  for blank in workshop.current.chimes.filter(it => it.notes.is_empty()) {
+    @resting.rung.retain(id => id != blank.id)
+  }
+
   if was_playing { begin_day() }
 }
 

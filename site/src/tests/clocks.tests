@@ -1,0 +1,24 @@
+// Opens the page on chimes of a test's choosing.
+import json
+import test_tabs { BrowserTab, open_tab }
+import ../rules/notes { tune }
+import ../rules/score { Chime, Score, read_clock }
+
+pub fn open_clock(written: Score) -> BrowserTab {
+  tab = open_tab("/")
+  tab.store(:local, "chimes", json.encode(written))
+  tab
+}
+
+// Each is a time and a tune. They're named "Chime 1", "Chime 2" and so on.
+pub fn daily_chimes(chimes: [(Str, Str)]) -> Score {
+  var written = Score()
+  for index, (at, spelled) in chimes {
+    name = "Chime {index + 1}"
+    id = written.add(name) else panic("there are at most ten chimes")
+    time = read_clock(at) else panic("the time is misspelled")
+    written.update(Chime { id, name, notes: tune(spelled), time })
+  }
+
+  written
+}
