@@ -3,6 +3,8 @@
 //
 // For each chime the barrel first winds forward to the start mark, with the hammers held clear, and
 // then plays from it. What rings is read off the barrel's pins, and not from the written tune.
+part proofs/performance
+
 import ./barrel { Barrel }
 import ./day { Cue, Minute }
 import ./notes { Note }
@@ -23,17 +25,19 @@ fn Stance.is_before(self, cue: Cue, chimes: Chimes) -> Bool {
   @minute < cue.minute or (@minute == cue.minute and not @rung.has(chimes[cue.index].id))
 }
 
+type StepTime = Int where it == stately_step or it == hurried_step
+
 // One ringing of one chime. `start` goes on counting up past the seam.
-data Act { cue: Cue, start: Size, notes: List<Note>, begins: Int, step_time: Int }
+data Act { cue: Cue, start: Size, notes: List<Note>, begins: Int, step_time: StepTime }
 
 fn Act.ends(self) -> Int { @begins + @notes.size * @step_time }
 
 // To a listener a chime is over with its last bell, though the barrel has a little further to go.
 fn Act.has_rung(self, time: F64) -> Bool {
-  F64(@begins) <= time and strikes_of(self).all(strike => strike.time <= time)
+  F64(@begins) <= time and strikes_of(self).all(strike => F64(strike.time) <= time)
 }
 
-pub data Strike { time: F64, bell: Note }
+pub data Strike { time: Int, bell: Note }
 
 // `note` is none while the barrel is still winding to the chime's start mark.
 pub data Focus { index: Size, note: Size? }
@@ -45,26 +49,73 @@ pub type Performance {
   pub readonly chimes: Chimes,
   pub readonly barrel: Barrel,
   pub readonly strikes: List<Strike>,
-  pub readonly length: F64,
+  pub readonly length: Int,
   from: Stance,
   acts: List<Act>,
   last_minute: Minute,
 }
+  // The bells are struck one at a time, after the beginning and before the end.
+  claim are_between(@strikes, 0, @length)
+  claim are_acts(@acts, @chimes, @barrel, @length)
+
+pub spec fn are_between(strikes: [Strike], from: Int, to: Int) -> Bool {
+  every j, later in strikes {
+    from < later.time < to and every i in 0..j { strikes[i].time < later.time }
+  }
+}
+
+pub spec fn bells_struck(strikes: [Strike]) -> [Note] { strikes.map(strike => strike.bell) }
+
+// The notes that were written for each of the cues' chimes in turn, without their rests.
+pub spec fn bells_written(chimes: Chimes, cues: [Cue]) -> [Note] {
+  cues.flat_map(cue => if cue.index < chimes.size { sounded(chimes[cue.index].notes) } else { [] })
+}
+
+pub spec fn sounded(notes: [Note]) -> [Note] { notes.filter(note => note != :rest) }
+
+// The day's cues from the stance's minute on, apart from those that have rung in that minute.
+pub fn cues_ahead(chimes: Chimes, from: Stance) -> List<Cue> {
+  claim day.are_in_order(result)
+  claim every cue: Cue {
+    result.has(cue)
+      == (day.is_cue(cue, chimes)
+        and cue.minute >= from.minute
+        and not (cue.minute == from.minute and from.rung.has(chimes[cue.index].id)))
+  }
+
+  day.cues(chimes).filter(cue => from.is_before(cue, chimes))
+}
 
 pub fn rest_of_day(score: Score, from: Stance) -> Performance {
-  cues = day.cues(score.chimes).filter(cue => from.is_before(cue, score.chimes))
-  plan(score, from, cues, minutes_a_day)
+  // It strikes the written notes of each chime that's due, in order, and nothing else.
+  claim bells_struck(result.strikes) == bells_written(score.chimes, cues_ahead(score.chimes, from))
+
+  plan(score, from, cues_ahead(score.chimes, from), minutes_a_day)
 }
 
 // One chime, while the clock stands still.
 pub fn solo(score: Score, from: Stance, index: Size) -> Performance {
+  require index < score.chimes.size
+  claim bells_struck(result.strikes) == sounded(score.chimes[index].notes)
+
   plan(score, from, [Cue { minute: from.minute, index }], from.minute)
 }
 
 fn plan(score: Score, from: Stance, cues: [Cue], last_minute: Minute) -> Performance {
+  proved require day.are_in_order(cues)
+  proved require every cue in cues { cue.index < score.chimes.size and from.minute <= cue.minute }
+  claim bells_struck(result.strikes) == bells_written(score.chimes, cues)
+  claim result.acts.map(act => act.cue) == cues
+
   barrel = Barrel(score.tunes())
-  var acts = List<Act>(), stance = from, time = 0
-  for cue in cues {
+  var acts = List<Act>(), strikes = List<Strike>(), stance = from, time = 0
+  for done, cue in cues {
+    invariant time >= 0 and are_acts(acts, score.chimes, barrel, time)
+    invariant acts.map(act => act.cue) == cues[..done]
+    invariant every later in cues[done..] { stance.minute <= later.minute }
+    invariant are_between(strikes, 0, time)
+    invariant bells_struck(strikes) == bells_written(score.chimes, cues[..done])
+
     start = barrel.starts[cue.index]
     is_repeat = acts.any(act => act.cue.index == cue.index)
     act = Act {
@@ -76,11 +127,11 @@ fn plan(score: Score, from: Stance, cues: [Cue], last_minute: Minute) -> Perform
     }
 
     (stance, time) = (Stance { minute: cue.minute, step: act.start + act.notes.size }, act.ends())
+    strikes.extend(strikes_of(act))
     acts.push(act)
   }
 
-  length = F64(time + max(winding_time(last_minute - stance.minute), dying_away))
-  strikes = acts.flat_map(strikes_of)
+  length = time + max(winding_time(last_minute - stance.minute), dying_away)
   Performance { chimes: score.chimes, barrel, strikes, length, from, acts, last_minute }
 }
 
@@ -90,9 +141,15 @@ fn winding_time(minutes: Int) -> Int {
 
 // A pin is in the middle of its step.
 fn strikes_of(act: Act) -> List<Strike> {
+  claim bells_struck(result) == sounded(act.notes)
+  claim are_between(result, act.begins, act.begins + act.notes.size * act.step_time)
+
   var strikes = List<Strike>()
   for i, note in act.notes {
-    time = F64(act.begins) + (F64(i) + 0.5) * F64(act.step_time)
+    invariant bells_struck(strikes) == sounded(act.notes[..i])
+    invariant are_between(strikes, act.begins, act.begins + i * act.step_time)
+
+    time = act.begins + i * act.step_time + act.step_time / 2
     if note != :rest { strikes.push(Strike { time, bell: note }) }
   }
 
@@ -101,14 +158,28 @@ fn strikes_of(act: Act) -> List<Strike> {
 
 // It leaves out `from` and takes in `to`, so that spans which meet have each strike once.
 pub fn Performance.strikes_between(self, from: F64, to: F64) -> List<Strike> {
-  @strikes.filter(strike => from < strike.time <= to)
+  @strikes.filter(strike => from < F64(strike.time) <= to)
+}
+
+// However time is cut into frames, they have the same strikes between them, in the same order.
+pub proof fn frames_join(show: Performance, from: F64, middle: F64, to: F64) {
+  require from <= middle <= to
+  claim show.strikes_between(from, middle) + show.strikes_between(middle, to)
+    == show.strikes_between(from, to)
+
+  spans_join(show.strikes, show.length, from, middle, to)
+}
+
+pub proof fn frames_miss_nothing(show: Performance, to: F64) {
+  require to >= F64(show.length)
+  claim show.strikes_between(0.0, to) == show.strikes
 }
 
 // How much a bell is still shaking, from 1 as it's struck down to 0.
 pub fn Performance.shiver(self, bell: Note, time: F64) -> F64 {
   strike =
-    @strikes.last_where(strike => strike.bell == bell and strike.time <= time) else return 0.0
-  max(1.0 - (time - strike.time) / F64(dying_away), 0.0)
+    @strikes.last_where(strike => strike.bell == bell and F64(strike.time) <= time) else return 0.0
+  max(1.0 - (time - F64(strike.time)) / F64(dying_away), 0.0)
 }
 
 pub fn Performance.pose_at(self, time: F64) -> Pose {
@@ -125,7 +196,7 @@ pub fn Performance.pose_at(self, time: F64) -> Pose {
   }
 
   last = Stance { ..stance, minute: @last_minute }
-  between(stance, last, min((time - since) / (@length - since), 1.0))
+  between(stance, last, min((time - since) / (F64(@length) - since), 1.0))
 }
 
 fn Act.pose_at(self, time: F64) -> Pose {

@@ -177,9 +177,9 @@ fn advance(real_ms: F64) {
   rate = if current.kind == :day { F64(@speed.times) } else { 1.0 }
   until = @elapsed + real_ms * rate
   for strike in current.show.strikes_between(@elapsed, until) {
-    ring(strike.bell, max(sound_lag_ms - (until - strike.time) / rate, 0.0))
+    ring(strike.bell, max(sound_lag_ms - (until - F64(strike.time)) / rate, 0.0))
   }
 
   @elapsed = until
-  if until >= current.show.length { stop() }
+  if until >= F64(current.show.length) { stop() }
 }
