@@ -7,7 +7,7 @@ part proofs/performance
 
 import ./barrel { Barrel }
 import ./day { Cue, Minute }
-import ./notes { Note }
+import ./notes { Note, Tune }
 import ./score { Chimes, Id, Score, minutes_a_day }
 
 const stately_step = 340
@@ -28,13 +28,26 @@ fn Stance.is_before(self, cue: Cue, chimes: Chimes) -> Bool {
 type StepTime = Int where it == stately_step or it == hurried_step
 
 // One ringing of one chime. `start` goes on counting up past the seam.
-data Act { cue: Cue, start: Size, notes: List<Note>, begins: Int, step_time: StepTime }
+data Act { cue: Cue, start: Size, notes: Tune, begins: Size, step_time: StepTime }
 
 fn Act.ends(self) -> Int { @begins + @notes.size * @step_time }
 
+// A pin is in the middle of its step.
+fn Act.time_of(self, note: Size) -> Int {
+  require note < @notes.size
+  claim 2 * (result - @begins) == (2 * note + 1) * @step_time
+
+  @begins + note * @step_time + @step_time / 2
+}
+
 // To a listener a chime is over with its last bell, though the barrel has a little further to go.
 fn Act.has_rung(self, time: F64) -> Bool {
-  F64(@begins) <= time and strikes_of(self).all(strike => F64(strike.time) <= time)
+  claim result
+    == (F64(@begins) <= time
+      and every i, note in @notes { note == :rest or F64(@time_of(i)) <= time })
+
+  last = @notes.find_last_where(note => note != :rest) else return F64(@begins) <= time
+  F64(@time_of(last)) <= time
 }
 
 pub data Strike { time: Int, bell: Note }
@@ -57,6 +70,9 @@ pub type Performance {
   // The bells are struck one at a time, after the beginning and before the end.
   claim are_between(@strikes, 0, @length)
   claim are_acts(@acts, @chimes, @barrel, @length)
+  claim every act in @acts { is_struck(act, @strikes) }
+  claim day.are_in_order(@acts.map(act => act.cue))
+  claim every act in @acts { @from.minute <= act.cue.minute }
 
 pub spec fn are_between(strikes: [Strike], from: Int, to: Int) -> Bool {
   every j, later in strikes {
@@ -106,6 +122,7 @@ fn plan(score: Score, from: Stance, cues: [Cue], last_minute: Minute) -> Perform
   proved require every cue in cues { cue.index < score.chimes.size and from.minute <= cue.minute }
   claim bells_struck(result.strikes) == bells_written(score.chimes, cues)
   claim result.acts.map(act => act.cue) == cues
+  claim result.chimes == score.chimes and result.from == from
 
   barrel = Barrel(score.tunes())
   var acts = List<Act>(), strikes = List<Strike>(), stance = from, time = 0
@@ -114,6 +131,7 @@ fn plan(score: Score, from: Stance, cues: [Cue], last_minute: Minute) -> Perform
     invariant acts.map(act => act.cue) == cues[..done]
     invariant every later in cues[done..] { stance.minute <= later.minute }
     invariant are_between(strikes, 0, time)
+      and every earlier in acts { is_struck(earlier, strikes) }
     invariant bells_struck(strikes) == bells_written(score.chimes, cues[..done])
 
     start = barrel.starts[cue.index]
@@ -139,18 +157,17 @@ fn winding_time(minutes: Int) -> Int {
   min(shortest_winding + minutes * ms_a_minute, longest_winding)
 }
 
-// A pin is in the middle of its step.
 fn strikes_of(act: Act) -> List<Strike> {
   claim bells_struck(result) == sounded(act.notes)
-  claim are_between(result, act.begins, act.begins + act.notes.size * act.step_time)
+  claim are_between(result, act.begins, act.ends())
+  claim is_struck(act, result)
 
   var strikes = List<Strike>()
   for i, note in act.notes {
     invariant bells_struck(strikes) == sounded(act.notes[..i])
     invariant are_between(strikes, act.begins, act.begins + i * act.step_time)
 
-    time = act.begins + i * act.step_time + act.step_time / 2
-    if note != :rest { strikes.push(Strike { time, bell: note }) }
+    if note != :rest { strikes.push(Strike { time: act.time_of(i), bell: note }) }
   }
 
   strikes
@@ -227,17 +244,52 @@ pub fn Pose.lift(self, barrel: Barrel, bell: Note) -> F64 {
   max(1.0 - 2.0 * (coming - @position), 0.0)
 }
 
-// Where things come to rest if they're stopped at this time. Going on from there starts over a
-// chime that was cut short, and leaves alone those that have finished. The minute rounds up, so
-// that the clock never goes back.
+// Where things come to rest if they're stopped at this time.
 pub fn Performance.stance_at(self, time: F64) -> Stance {
-  pose = @pose_at(time)
-  minute: Minute = pose.minute.ceil().to_int_clamped(0, minutes_a_day)
-  step = (pose.position + 0.5).round().to_int() else 0
+  claim is_stop(self, time, result.minute)
+  claim every id: Id {
+    result.rung.has(id)
+      == ((result.minute == @from.minute and @from.rung.has(id)) or any act in @acts {
+        act.cue.minute == result.minute and act.has_rung(time) and @chimes[act.cue.index].id == id
+      })
+  }
+
+  minute = @minute_after(time)
+  step = (@pose_at(time).position + 0.5).round().to_int() else 0
   var rung: List<Id> = if minute == @from.minute { @from.rung } else { [] }
   for act in @acts {
     if act.cue.minute == minute and act.has_rung(time) { rung.push(@chimes[act.cue.index].id) }
   }
 
   Stance { minute, step: step.floor_mod(max(@barrel.size(), 1)), rung }
+}
+
+// It rounds up, so that the clock never goes back. However the floats fall, it stays between the
+// last chime that has rung and the first that hasn't.
+fn Performance.minute_after(self, time: F64) -> Minute {
+  claim is_stop(self, time, result)
+
+  earliest = @acts.last_where(act => act.has_rung(time))?.cue.minute else @from.minute
+  latest = @acts.first_where(act => not act.has_rung(time))?.cue.minute else minutes_a_day
+  @pose_at(time).minute.ceil().to_int_clamped(earliest, latest)
+}
+
+// Stop a day at any time, and go on. What's still to ring is just the chimes that had a bell left
+// to strike, so none that has finished is rung again, and none is lost.
+pub proof fn going_on(score: Score, from: Stance, time: F64, cue: Cue) {
+  claim if rest_of_day(score, from) returns show and show.stance_at(time) returns stopped {
+    cues_ahead(score.chimes, stopped).has(cue)
+      == any act in show.acts { act.cue == cue and not act.has_rung(time) }
+  }
+}
+
+// Whatever is done to the chimes during a stop, one that had finished waits for a later minute.
+pub proof fn finished_chime_is_left_alone(show: Performance, time: F64, changed: Chimes, cue: Cue) {
+  require show.stance_at(time) returns _
+  require cues_ahead(changed, show.stance_at(time)).has(cue)
+  claim every act in show.acts {
+    if act.has_rung(time) and show.chimes[act.cue.index].id == changed[cue.index].id {
+      act.cue.minute < cue.minute
+    }
+  }
 }

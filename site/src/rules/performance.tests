@@ -1,5 +1,6 @@
+import sim
 import ./examples { Example }
-import ./notes { Tune, spell }
+import ./notes { spell }
 import ./score { Chime, Repeat, TimeOfDay }
 
 const castle = Example.castle.score()
@@ -120,4 +121,28 @@ fn expect_hammers_on_time(show: Performance, margin: F64) {
     expect after.lift(show.barrel, strike.bell) == 0.0
     expect show.shiver(strike.bell, F64(strike.time)) == 1.0
   }
+}
+
+test "a stop anywhere repeats no more than the chime that it cut short" (draft: Draft) {
+  written = score_of(draft)
+  show = rest_of_day(written, Stance {})
+  if show.strikes.is_empty() { return }
+  near = show.strikes[Sim.below(show.strikes.size)].time
+  time = F64(near + [-1, 0, 1, 65, 170, 171, 600][Sim.below(7)])
+  stopped = show.stance_at(time)
+
+  // The next bell belongs to the chime that starts over.
+  var expected = show.strikes_between(time, F64(show.length)).map(strike => strike.bell)
+  if show.strikes.first_where(strike => F64(strike.time) > time) is some(next) {
+    Focus { index, note: some(at) } = show.pose_at(F64(next.time)).focus else panic("it's ringing")
+    expected = written.chimes[index].notes[..at].filter(note => note != :rest) + expected
+  }
+
+  expect heard(rest_of_day(written, stopped)) == spell(expected)
+
+  // The clock doesn't go back, and neither it nor the barrel jumps.
+  pose = show.pose_at(time)
+  expect 0.0 <= F64(stopped.minute) - pose.minute < 1.0
+  turn = F64(show.barrel.size())
+  expect (stopped.pose().position - pose.position + 0.501).floor_mod(turn) <= 1.002
 }

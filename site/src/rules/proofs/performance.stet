@@ -6,10 +6,15 @@ spec fn are_acts(acts: [Act], chimes: Chimes, barrel: Barrel, end: Int) -> Bool 
     act.cue.index < chimes.size
       and act.notes == chimes[act.cue.index].notes
       and act.start % max(barrel.pins.size, 1) == barrel.starts[act.cue.index]
-      and act.begins + act.notes.size * act.step_time <= end
-      and every i in 0..j {
-        acts[i].begins + acts[i].notes.size * acts[i].step_time < act.begins
-      }
+      and act.ends() <= end
+      and every i in 0..j { acts[i].ends() < act.begins }
+  }
+}
+
+// Whether each of the act's bells is struck as its pin passes.
+spec fn is_struck(act: Act, strikes: [Strike]) -> Bool {
+  every i, bell in act.notes {
+    bell == :rest or strikes.has(Strike { time: act.time_of(i), bell })
   }
 }
 
@@ -28,5 +33,12 @@ proof fn spans_join(strikes: [Strike], end: Int, from: F64, middle: F64, to: F64
       prove every strike in strikes { F64(strike.time) <= middle }
       filter_none(strikes, strike => middle < F64(strike.time) <= to)
     }
+  }
+}
+
+// Whether the minute is between the chimes that have rung by this time and those that haven't.
+spec fn is_stop(show: Performance, time: F64, minute: Int) -> Bool {
+  show.from.minute <= minute and every act in show.acts {
+    if act.has_rung(time) { act.cue.minute <= minute } else { minute <= act.cue.minute }
   }
 }
