@@ -27,10 +27,11 @@ fn connect() -> Speaker {
   tone = AudioBuffer(length: samples.size, sample_rate: bell_tone.sample_rate)
   tone.copy_to_channel(Float32Array(samples), 0)
 
-  // At speed, dozens of bells are dying away at once, and their sum would clip.
+  // At speed, dozens of bells are dying away at once, and their sum would clip. One bell
+  // that's struck again and again can add up in phase, which a soft knee would let through.
   input = GainNode(context, gain: 0.3)
-  limiter = DynamicsCompressorNode(context, threshold: -14, ratio: 12)
-  output = GainNode(context, gain: 0.85)
+  limiter = DynamicsCompressorNode(context, threshold: -14, knee: 6, ratio: 12)
+  output = GainNode(context, gain: 0.5)
   input.connect(limiter)
   limiter.connect(output)
   output.connect(context.destination)

@@ -1,0 +1,162 @@
+#!/usr/bin/env node
+// Listens to the built site. Chromium renders the page's own audio graph into a recording, and this
+// measures the samples that would have reached the loudspeaker.
+import assert from "node:assert/strict"
+import { withSite } from "./chromium.mjs"
+
+const rate = 48_000
+
+// This runs in the tab, before the page. It takes over the clock that frames and sound go by, so a
+// busy machine makes the same recording as an idle one.
+function fitRecorder(chimes, rate, seconds) {
+  localStorage.setItem("chimes", JSON.stringify({ chimes }))
+  let now = 0, frames = new Map(), nextId = 1, recorder
+  window.requestAnimationFrame = callback => (frames.set(nextId, callback), nextId++)
+  window.cancelAnimationFrame = id => frames.delete(id)
+
+  // As in the strictest browsers, it's silent until it has been resumed.
+  window.AudioContext = class extends OfflineAudioContext {
+    constructor() {
+      super(1, rate * seconds, rate)
+      recorder = this
+    }
+    get currentTime() { return now / 1000 }
+    async resume() { this.isResumed = true }
+  }
+
+  const settle = () => new Promise(resolve => {
+    const { port1, port2 } = new MessageChannel()
+    port1.onmessage = resolve
+    port2.postMessage(0)
+  })
+
+  window.press = async label => {
+    const isIt = button => (button.ariaLabel ?? button.textContent.trim()) === label
+    while (!document.querySelector("button")) await settle()
+    Array.from(document.querySelectorAll("button")).find(isIt).click()
+    await settle()
+  }
+
+  window.runUntil = async (seconds, frameMs = 23) => {
+    while (now < seconds * 1000) {
+      now = Math.min(now + frameMs, seconds * 1000)
+      const due = frames
+      frames = new Map()
+      for (const callback of due.values()) callback(now)
+      await settle()
+    }
+  }
+
+  window.recording = async () => {
+    if (!recorder?.isResumed) throw new Error("the loudspeaker was never woken")
+    return Array.from((await recorder.startRendering()).getChannelData(0))
+  }
+}
+
+const part = (sound, from, to) => sound.slice(Math.round(from * rate), Math.round(to * rate))
+const peak = sound => sound.reduce((most, sample) => Math.max(most, Math.abs(sample)), 0)
+
+function strength(sound, frequency) {
+  let sine = 0, cosine = 0
+  sound.forEach((sample, i) => {
+    sine += sample * Math.sin(2 * Math.PI * frequency * i / rate)
+    cosine += sample * Math.cos(2 * Math.PI * frequency * i / rate)
+  })
+
+  return Math.hypot(sine, cosine)
+}
+
+// The strongest frequency from 200 to 2,400 Hz, to within a part in 500.
+function pitch(sound) {
+  let best = 0, most = 0
+  for (let frequency = 200; frequency < 2400; frequency *= 1.002) {
+    const found = strength(sound, frequency)
+    if (found > most) [best, most] = [frequency, found]
+  }
+
+  return best
+}
+
+// The milliseconds at which bells are struck. A strike's clang fades at once, so the highest
+// frequencies jump even while other bells are still humming.
+function onsets(sound) {
+  let sharp = sound
+  for (let pass = 0; pass < 4; pass++) {
+    sharp = sharp.map((sample, i, all) => sample - (all[i - 1] ?? 0))
+  }
+
+  const length = sound.length / rate * 1000
+  const levels = Array.from({ length }, (_, ms) => peak(part(sharp, ms / 1000, (ms + 1) / 1000)))
+  const found = []
+  levels.forEach((level, ms) => {
+    const before = Math.max(1e-5, ...levels.slice(Math.max(ms - 30, 0), ms))
+    if (level > 2 * before && ms > (found.at(-1) ?? -Infinity) + 30) found.push(ms)
+  })
+
+  return found
+}
+
+async function eachBellIsAudibleAndInTune(visit) {
+  const pitches = { C: 523, D: 587, E: 659, F: 698, G: 784, A: 880, B: 988, "C'": 1047 }
+  const inTab = await visit(fitRecorder, [{ id: 0, name: "Scale", notes: [] }], rate, 25)
+  const sound = await inTab(async bells => {
+    for (const [i, bell] of bells.entries()) {
+      await runUntil(1 + 3 * i, 1000)
+      await press(`${bell} at note 1`)
+    }
+
+    return recording()
+  }, Object.keys(pitches))
+
+  assert.equal(peak(part(sound, 0, 1)), 0, "it's silent until a bell is struck")
+  for (const [i, [bell, expected]] of Object.entries(pitches).entries()) {
+    const strike = part(sound, 1 + 3 * i, 1.2 + 3 * i)
+    assert.ok(peak(strike) > 0.15, `${bell} only reaches ${peak(strike)} of full scale`)
+    const heard = pitch(strike)
+    assert.ok(Math.abs(heard / expected - 1) < 0.005, `${bell} sounds at ${heard} Hz`)
+  }
+}
+
+async function aTuneKeepsItsRhythm(visit) {
+  const notes = ["c", "d", "rest", "e", "f", "g", "rest", "rest", "a"]
+  const inTab = await visit(fitRecorder, [{ id: 0, name: "Tune", notes }], rate, 5)
+  const times = onsets(await inTab(async () => {
+    await press("Ring it")
+    await runUntil(5)
+    return recording()
+  }))
+
+  const beats = times.map(time => time - times[0])
+  const expected = [0, 1, 3, 4, 5, 8].map(step => step * 340)
+  const isEven = beats.length === 6 && beats.every((beat, i) => Math.abs(beat - expected[i]) <= 2)
+  assert.ok(isEven, `the bells come at ${beats} ms`)
+}
+
+// Ten chimes each strike one bell sixteen times, at top speed. The strokes of one bell add up in
+// phase, and slow frames make several fall together.
+async function theBusiestDayDoesNotClip(visit) {
+  const scale = ["c", "d", "e", "f", "g", "a", "b", "high_c"]
+  for (const [bells, frameMs] of [[scale, 100], [["c"], 16], [["a"], 100]]) {
+    const chimes = Array.from({ length: 10 }, (_, id) => (
+      { id, name: "Peal", notes: Array(16).fill(bells[id % bells.length]), repeat: "on_the_hour" }
+    ))
+
+    const inTab = await visit(fitRecorder, chimes, rate, 25)
+    const sound = await inTab(async frameMs => {
+      await press("4×")
+      await press("Play the day")
+      await runUntil(25, frameMs)
+      return recording()
+    }, frameMs)
+
+    assert.ok(peak(part(sound, 20, 25)) > 0.15, "the hurried chimes can be heard")
+    assert.ok(peak(sound) < 1, `${bells} adds up to ${peak(sound)} of full scale`)
+  }
+}
+
+await withSite(process.env.SITE, async visit => {
+  for (const check of [eachBellIsAudibleAndInTune, aTuneKeepsItsRhythm, theBusiestDayDoesNotClip]) {
+    await check(visit)
+    console.log(`ok: ${check.name}`)
+  }
+})
