@@ -50,7 +50,8 @@ No test judges whether the bells sound good.
 - A tune may be longer than the barrel, which then goes round more than once. `C G C G C` needs two
   steps.
 - An edit changes, adds or drops one note. Each chime offers its best one, and the best four of
-  those are shown. A tie goes to the edit that's least noticeable. Savings don't add up.
+  those are shown. A tie goes to the edit that's least noticeable: the smallest move in pitch, then
+  a change to or from a rest, then a dropped note, then an added one. Savings don't add up.
 - Hourly chimes are quiet from 20:00 to 08:00, and are hurried after their first ringing, so that
   the castle's day takes under two minutes. Chimes that are due together ring in the list's order.
 - A day that's stopped, by a change or to hear one chime, goes on from where it was. A chime that was

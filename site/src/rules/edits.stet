@@ -81,6 +81,20 @@ pub spec fn saves_at_most(tunes: Tunes, index: Size, change: Edit, limit: Int) -
   }
 }
 
+// From least to most noticeable, the kinds of edit are a move in pitch, a change to or from a rest,
+// a dropped note and an added one. Among moves in pitch, the smaller is less noticeable.
+pub spec fn noticeability(change: Edit, tune: Tune) -> (Int, Int) {
+  match change {
+    :change(at, note) => if tune.get(at)?.semitones is some(from) and note.semitones is some(to) {
+      (1, max(to - from, from - to))
+    } else {
+      (2, 0)
+    }
+    :remove(_) => (3, 0)
+    :insert(..) => (4, 0)
+  }
+}
+
 fn all_edits(size: Size) -> List<Edit> {
   require size <= max_notes
   claim every change: Edit {
@@ -116,6 +130,15 @@ pub fn best_edit(tunes: Tunes, index: Size) -> Suggestion? {
   claim if result is some(best) { best.index == index and is_honest(best, tunes) }
   claim every change: Edit { saves_at_most(tunes, index, change, result?.saves else 0) }
 
+  // Every edit that would be less noticeable saves less.
+  claim if result is some(best) {
+    every change: Edit {
+      if noticeability(change, tunes[index]) < noticeability(best.change, tunes[index]) {
+        saves_at_most(tunes, index, change, best.saves - 1)
+      }
+    }
+  }
+
   tune = tunes[index]
   size = steps_needed(tunes)
   var best: Suggestion? = none
@@ -135,6 +158,12 @@ pub fn suggest(tunes: Tunes) -> List<Suggestion> {
   claim every suggestion in result { is_honest(suggestion, tunes) }
   claim every suggestion in result { best_edit(tunes, suggestion.index) == suggestion }
   claim every i in 1..result.size { result[i - 1].saves >= result[i].saves }
+
+  // Equal savings go by the list, so no tune comes twice.
+  claim every i in 1..result.size {
+    if result[i - 1].saves == result[i].saves { result[i - 1].index < result[i].index }
+  }
+
   claim every index in 0..tunes.size {
     if best_edit(tunes, index) is some(best) { result.has(best) }
   }

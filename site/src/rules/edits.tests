@@ -27,6 +27,19 @@ test "a tie goes to the smallest move in pitch" {
   expect advice(["C D E F G", "A"]).has((1, "G", 1))
 }
 
+// In each of these, the first tune has both of the ways to mend the second.
+test "even an octave's move is less noticeable than a rest" {
+  expect advice(["D - G A D C' G", "D C G"]).has((1, "D C' G", 3))
+}
+
+test "a rest is less noticeable than a dropped note" {
+  expect advice(["C D G A B C D - G A", "C D E G A"]).has((1, "C D - G A", 5))
+}
+
+test "a dropped note is less noticeable than an added one" {
+  expect advice(["C D E F G A B C D G A", "C D E G A"]).has((1, "C D G A", 5))
+}
+
 test "a chime is never silenced to save room" {
   expect advice(["C - D", "G"]).has((1, "D", 1))
   expect advice(["G -"]) == [(0, "G G", 1)]
