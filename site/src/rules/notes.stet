@@ -59,6 +59,12 @@ pub fn tune(text: Str) -> Tune {
 // clears it if it was set. Rests at the end would only waste room, so they're dropped.
 pub fn toggled(notes: Tune, at: Size, bell: Note) -> Tune {
   require at < max_notes
+  claim every i in 0..max_notes {
+    was = notes.get(i) else :rest
+    (result.get(i) else :rest) == if i != at { was } else if was == bell { :rest } else { bell }
+  }
+
+  claim result.last() != :rest
 
   var changed: List<Note> = notes
   while changed.size <= at { changed.push(:rest) }

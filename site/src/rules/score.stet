@@ -59,7 +59,7 @@ pub fn Score.is_full(self) -> Bool { @chimes.size == max_tunes }
 // Adds a chime with no notes, unless there are ten already.
 pub fn Score.add(edit self, name: Name) -> Id? {
   claim if result is some(id) { @chimes == old @chimes + [Chime { id, name }] }
-  claim if result is none { @chimes == old @chimes }
+  claim if result is none { @chimes == old @chimes and @chimes.size == 10 }
 
   if @is_full() { return none }
   for id in 0..max_tunes {
@@ -69,6 +69,8 @@ pub fn Score.add(edit self, name: Name) -> Id? {
     }
   }
 
+  // If every id were in use, it would be full.
+  proof pigeonhole(range_list(0, max_tunes), id => id, @chimes.map(chime => Int(chime.id)))
   none
 }
 
@@ -83,6 +85,8 @@ pub fn Score.update(edit self, chime: Chime) {
 }
 
 pub fn Score.remove(edit self, id: Id) {
+  claim @chimes == (old @chimes).filter(chime => chime.id != id)
+
   if @index_of(id) is some(index) { _ = @chimes.remove(index) }
 }
 

@@ -1,5 +1,6 @@
-import test_tabs { css, open_tab }
+import test_tabs { BrowserTab, css, open_tab }
 import ../state/belfry { Belfry }
+import ./clocks { daily_chimes, open_clock }
 import ./listener { Listener }
 
 with test_tabs, Belfry = Listener {}
@@ -63,4 +64,52 @@ test "chimes can still be written when the browser won't save them" {
   tab.set_storage_full(true)
   tab.click("D at note 1")
   expect tab.value("Notes") == "D E G C' - G C'"
+}
+
+type Step = add | remove | press_grid | rename | undo | redo | reload
+type Steps = List<Step> where it.size <= 12
+
+fn on_show(tab: BrowserTab) -> List<Text> {
+  tab.texts(css(".chimes strong, .chimes small, .ring .step text"))
+}
+
+test "Undo, Redo and a reload agree with a plain list of what the page has shown" (steps: Steps) {
+  set_time_limit(240s)
+  tab = open_clock(daily_chimes([("07:00", "C D"), ("08:00", "E")]))
+  var shown: List<List<Text>> = [on_show(tab)], at = 0
+  for count, step in steps {
+    match step {
+      :undo => if at > 0 {
+        tab.click("Undo")
+        at -= 1
+      }
+      :redo => if at + 1 < shown.size {
+        tab.click("Redo")
+        at += 1
+      }
+      :reload => {
+        tab.reload()
+        (shown, at) = ([shown[at]], 0)
+      }
+      else => {
+        if tab.count(css(".chimes li")) == (if step == :add { 10 } else { 0 }) { continue }
+        match step {
+          :add => tab.click("Add a chime")
+          :remove => tab.click("Remove this chime")
+          :press_grid => tab.click("G at note {count + 3}")
+          else => {
+            tab.type("Name", "No. {count}")
+            tab.focus("Notes")
+          }
+        }
+
+        shown.truncate(at + 1)
+        shown.push(on_show(tab))
+        at += 1
+      }
+    }
+
+    expect on_show(tab) == shown[at]
+    expect tab.is_enabled("Undo") == (at > 0) and tab.is_enabled("Redo") == (at + 1 < shown.size)
+  }
 }
