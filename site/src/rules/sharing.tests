@@ -1,5 +1,5 @@
 import ./barrel { Tunes }
-import ./notes { tune }
+import ./notes { Note, spell, tune }
 
 // These are pinned as E F G C D.
 const pair: Tunes = ["C D E F", "E F G C", "", "D E", "E F G C"].map(tune)
@@ -28,4 +28,54 @@ test "a tune that's in two others is said to be inside the one whose pins it use
   tunes: Tunes = [tune("A C D B B"), tune("F C D G"), tune("C D")]
   barrel = Barrel(tunes)
   expect barrel.starts[2] == barrel.starts[1] + 1 and place(barrel, tunes, 2) == :inside(1)
+}
+
+// With only a few kinds of note, tunes often overlap.
+type Few = Note where it is :rest | :c | :d
+type ShortTune = List<Few> where it.size <= 6
+type FewTunes = List<ShortTune> where it.size <= 6
+
+test "what's said to be shared is what walking round from each start mark finds" (few: FewTunes) {
+  tunes: Tunes = few.map(notes => notes.map(note => note))
+  barrel = Barrel(tunes)
+  var visitors = List.filled(barrel.size(), List<Size>())
+  var walks = List.filled(tunes.size, List<Size>())
+  for index, notes in tunes {
+    var step = barrel.starts[index]
+    for _ in notes {
+      walks[index].push(step)
+      if not visitors[step].has(index) { visitors[step].push(index) }
+      step = if step + 1 == barrel.size() { 0 } else { step + 1 }
+    }
+  }
+
+  expect readers(barrel, tunes) == visitors.map(all => all.size)
+  for index, walk in walks {
+    others = walk.map(step => visitors[step].filter(other => other != index))
+    expect sharers(barrel, tunes, index) == others
+
+    // Of two tunes that are the same, the first is the one that takes the room.
+    is_free = tunes[..index].has(tunes[index])
+      or tunes.any(whole => whole != tunes[index] and spell(whole).contains(spell(tunes[index])))
+    match place(barrel, tunes, index) {
+      :nowhere => expect walk.is_empty()
+      :pinned(shared) => {
+        expect not is_free and not walk.is_empty()
+        expect shared == others.count(all => not all.is_empty())
+      }
+      :inside(host) => {
+        expect is_free and spell(tunes[host]).contains(spell(tunes[index]))
+        expect others.all(all => all.has(host))
+      }
+    }
+  }
+
+  drawn = arcs(barrel, tunes)
+  expect drawn.size == tunes.count(notes => not notes.is_empty())
+  for i, arc in drawn {
+    expect arc.start == walks[arc.index][0] and arc.length == walks[arc.index].size
+    for earlier in drawn[..i].filter(other => other.lane == arc.lane) {
+      expect not walks[arc.index].any(step => walks[earlier.index].has(step))
+    }
+  }
 }

@@ -1,0 +1,46 @@
+// Holds the page to the brief's promises, by nothing but what it shows for generated chimes.
+import test_tabs { BrowserTab, css, wait }
+import ../rules/notes { Note, spell }
+import ../state/belfry { Belfry }
+import ./clocks { daily_chimes, open_clock }
+import ./listener { Listener }
+
+with test_tabs, Belfry = Listener {}
+
+// With only a few kinds of note, tunes often overlap.
+type Few = Note where it is :rest | :c | :d | :e
+type ShortTune = List<Few> where it.size <= 5
+type FewTunes = List<ShortTune> where it.size <= 4
+
+fn pins(tab: BrowserTab) -> List<Text> { tab.texts(css(".ring .step text")) }
+
+fn start_of(tab: BrowserTab, index: Size) -> Int {
+  tip = tab.attribute(css(".chart .tune[data-tip^='Chime {index + 1},']"), "data-tip") else ""
+  step = tip.strip_prefix("Chime {index + 1}, from step ")?.to_int()
+  (step else panic("the chime has a start mark")) - 1
+}
+
+test "each tune reads off the ring from its mark, and each card saves its steps" (few: FewTunes) {
+  set_time_limit(240s)
+  spelled = few.map(notes => spell(notes.map(note => note)))
+  tab = open_clock(daily_chimes(spelled.map(notes => ("12:00", notes[..]))))
+  ring = pins(tab)
+  for index, notes in few {
+    if notes.is_empty() { continue }
+    start = start_of(tab, index)
+    expect List.filled_by(notes.size, i => ring[(start + i) % ring.size]).join(" ")
+      == spelled[index]
+  }
+
+  written = few.sum(notes => notes.size)
+  expect tab.texts(css(".totals dd")) == ["{written}", "{ring.size}", "{written - ring.size}"]
+
+  wait(20ms)
+  promises = tab.texts(css(".saving"))
+  for i, name in tab.texts(css(".suggestions strong")) {
+    tab.click("Apply to {name}")
+    expect promises[i] == "Saves {(ring.size - pins(tab).size).with_noun("step", "steps")}"
+    tab.click("Undo")
+    wait(20ms)
+  }
+}
