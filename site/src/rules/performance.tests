@@ -56,6 +56,14 @@ test "a rest takes a step, and an hourly chime is hurried after its first ringin
   }
 }
 
+test "a chime isn't hurried because another has rung" {
+  show = rest_of_day(
+    score_of([(notes.tune("C D"), :daily, 0), (notes.tune("E F"), :daily, 0)]),
+    Stance {},
+  )
+  expect beats(show.strikes[2..4]) == [0, 340]
+}
+
 test "each strike comes just as its own pin reaches the hammers" (example: Example, from: Stance) {
   expect_pins_on_time(example.score(), from)
 }

@@ -145,3 +145,26 @@ test "the caption, the grid, the list and the ring all follow the note that's ri
   turn = tab.attribute(css(".needle"), "transform") else ""
   expect "rotate(18.5)" < turn < "rotate(27.7)"
 }
+
+test "a suggestion is tried on its own barrel, and the written notes don't follow it" {
+  tab = open_tab("/")
+  wait(1s)
+  tab.click("Edit Feed the swans")
+  tab.click("Hear the edit to Feed the swans")
+
+  // The fifth note is written F, and tried as G. It's struck at 1,980 ms.
+  wait(1920ms)
+  expect tab.attribute(css(".hammer.cocked"), "data-bell") == "G"
+  expect tab.count(css(".column.now, li.ringing, .needle")) == 0
+}
+
+test "the barrel stays where a chime leaves it" {
+  tab = open_tab("/")
+  tab.click("Edit Half hour")
+  tab.click("Ring it")
+  wait(4s)
+
+  // That took the first six steps, so the seventh now stands where the first did.
+  height = tab.attribute(css(".pin[data-step='7'] circle"), "cy")?.to_float()
+  expect height?.to_fixed(1) == "176.6"
+}

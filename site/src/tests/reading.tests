@@ -44,3 +44,13 @@ test "each tune reads off the ring from its mark, and each card saves its steps"
     wait(20ms)
   }
 }
+
+test "an arc goes the long way when it has to, and at most once round" {
+  tab = open_clock(daily_chimes([("12:00", "C D E F"), ("13:00", "G")]))
+  expect tab.texts(css(".chimes small")) == ["4 notes, none shared", "1 note, none shared"]
+  expect (tab.attribute(css(".arc.selected"), "d") else "").contains(" A 140 140 0 1 1 ")
+
+  tab.click("Remove this chime")
+  tab.type("Notes", "C G C G")
+  expect tab.attribute(css(".arc.selected"), "d") == "M 140.0 -0.0 A 140 140 0 1 1 140.0 -0.9"
+}

@@ -48,6 +48,12 @@ test "a note to drop and a note to add are both described" {
   expect tab.texts(css("li:last-child .difference > *")).join(" ") == "C D E B F G A"
 }
 
+test "a rest is called a rest" {
+  tab = clock_of(["C D E F G A", "D E - G"])
+  expect tab.texts(css(".advice"))
+    == ["Change note 4 from F to a rest", "Change note 3 from a rest to F"]
+}
+
 test "each edit saves what its card said, until none is left" {
   tab = clock_of(["C D E F", "G E D", "A B C D"])
   while tab.count(css(".saving")) > 0 {
