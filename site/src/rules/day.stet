@@ -67,8 +67,6 @@ pub fn cues(chimes: [Chime]) -> List<Cue> {
 
   var found = List<Cue>()
   for minute in 0..minutes_a_day {
-    invariant are_cues_before(found, chimes, minute, 0)
-
     for index, chime in chimes {
       invariant are_cues_before(found, chimes, minute, index)
 
