@@ -82,6 +82,14 @@ fn expect_pins_on_time(written: Score, from: Stance) {
 
     Focus { index, note: some(note) } = pose.focus else panic("a chime is ringing")
     expect show.chimes[index].notes[note] == strike.bell
+
+    // The clock stands at one of that chime's times.
+    (chime, time) = (show.chimes[index], (pose.minute + 360.0).floor_mod(1440.0))
+    if chime.repeat.past is some(past) {
+      expect time.floor_mod(60.0) == F64(past)
+    } else {
+      expect time == F64(chime.time)
+    }
   }
 }
 
