@@ -8,7 +8,7 @@ the single notes that are costing the most room.
 It's written in Stet, whose pages are experimental. It has only been tried in Chromium.
 
     stet run --watch    # serves it at http://127.0.0.1:8080, and needs Node 22.15 or later
-    stet test           # runs the tests
+    stet test           # runs the tests, and with --scripts listens to the built site too
     stet prove          # proves the claims
     stet release        # writes the site to site/dist, to be served at the top of a site
 
@@ -24,25 +24,53 @@ It's written in Stet, whose pages are experimental. It has only been tried in Ch
 
 ## The rules that it keeps
 
-These are proved, for any ten tunes or fewer. The claims are in site/src/rules/barrel.stet and
-edits.stet.
+These are proved, for any ten tunes or fewer. The claims are in site/src/rules.
+
+The barrel and the suggestions (barrel.stet, edits.stet):
 
 - Reading from each tune's start mark reproduces it exactly, even across the barrel's seam.
 - No barrel with fewer steps could play all the tunes, however it was pinned.
 - A tune that's contained in another takes no extra room, wherever it's listed.
 - Every suggestion is one note away from its tune, and saves exactly the steps that it claims.
-- No other edit to that tune saves more, and a tune goes without a suggestion only if no edit saves
-  anything. That leaves out edits which would silence it or take it past sixteen notes. The largest
-  savings come first.
+- No other edit to that tune saves more, or saves as much and is less noticeable. A tune goes without
+  a suggestion only if no edit saves anything. That leaves out edits which would silence it or take
+  it past sixteen notes. The largest savings come first, and equal ones go by the list.
 
-The rest is only tested:
+The plan of a performance (day.stet, performance.stet):
+
+- A day strikes the written notes of each chime that's due, and nothing else. Chimes go by the clock
+  and then by the list. A chime that's rung alone strikes just its own notes.
+- Each chime is played from its start mark, and ends before the next begins. Its notes are evenly
+  spaced, and a rest takes its step.
+- However time is cut into frames, each strike falls in just one, and in order.
+- Stop a day at any moment, and what's still to ring is just the chimes that hadn't finished. Even if
+  the chimes are changed meanwhile, going on from there leaves a finished one for a later minute.
+
+Editing (score.stet, notes.stet):
+
+- Adding, changing or removing a chime leaves the others as they were, and adding is refused only
+  when there are ten. Setting or clearing a note changes no other, except that rests at the end are
+  dropped.
+
+The proofs stop at those plain functions, and are about calls that return. Only the pinning of the
+barrel is also proved never to panic or hang. No proof covers state/ or views/, so the rest is only
+tested:
 
 - That the page shows those answers: the ring, the chart, the totals, the counts of shared notes and
   the suggestions' cards, which are withdrawn as soon as a tune changes.
-- That a day rings each chime at its time, and that each hammer falls as its own pin passes.
-- The bell's pitch, reading typed notes, saving, Undo and links.
+- That the player follows the plan, and keeps its place through a pause, a change or a chime that's
+  rung alone.
+- That the clock shows a chime's time as it rings, and that each hammer falls as its own pin passes.
+- The rhythm that's heard, which is even to a millisecond at each speed, at 40 frames a second or
+  more. On a slower screen a bell can be late by less than a frame.
+- What reaches the loudspeaker. test/loudspeaker.mjs records the built site's sound in Chromium, on a
+  simulated clock. It checks that each bell is audible and within 0.5% of its pitch, that a tune
+  keeps its rhythm, and that three very busy days don't clip.
+- Reading typed notes, saving, Undo and links.
 
-No test judges whether the bells sound good.
+Saved chimes and links are checked each time that they're read, and refused if they break a limit.
+
+No test judges whether the bells sound good, or uses a real sound device.
 
 ## Where the brief was silent
 
@@ -53,10 +81,11 @@ No test judges whether the bells sound good.
   those are shown. A tie goes to the edit that's least noticeable: the smallest move in pitch, then
   a change to or from a rest, then a dropped note, then an added one. Savings don't add up.
 - Hourly chimes are quiet from 20:00 to 08:00, and are hurried after their first ringing, so that
-  the castle's day takes under two minutes. Chimes that are due together ring in the list's order.
+  the castle's day takes under two minutes. After a change or a skip, each has its slow ringing
+  again. Chimes that are due together ring in the list's order.
 - A day that's stopped, by a change or to hear one chime, goes on from where it was. A chime that was
-  cut short starts over, and one whose last bell was struck is left alone. Setting the clock rings
-  all that's due from that minute on.
+  cut short starts over, and one whose last bell was struck is left alone, unless all its notes are
+  then cleared. Setting the clock rings all that's due from that minute on.
 - Between chimes the hammers' tips swing clear, and the barrel winds on to the next start mark.
 
 ## How it works
