@@ -1,5 +1,7 @@
 // Another clock can come from the examples or from a link. Neither may cost someone their chimes.
-import test_tabs { BrowserTab, css }
+import test_tabs { BrowserTab, css, open_tab }
+import ../rules/examples { Example }
+import ../rules/link
 import ./clocks { daily_chimes, open_clock }
 
 with test_tabs
@@ -12,4 +14,47 @@ test "picking an example and reloading doesn't lose the chimes that were written
   tab.click("The nursery wing")
   tab.reload()
   expect names(tab) == ["Chime 1"]
+}
+
+type Source = menu | pasted_link | link_in_new_tab
+type Answer = agree | refuse | escape | leave
+
+// Returns the tab in which the other clock was asked for.
+fn ask_for(example: Example, source: Source, tab: BrowserTab) -> BrowserTab {
+  address = "/#{link.write(example.score())}"
+  match source {
+    :menu => {
+      tab.click("Start from")
+      tab.click(example.title)
+    }
+    :pasted_link => tab.visit(address)
+    :link_in_new_tab => return open_tab(address)
+  }
+
+  tab
+}
+
+fn names_in(example: Example) -> List<Text> { example.score().chimes.map(chime => chime.title()) }
+
+test "written chimes give way to another clock just when their writer agrees" {
+  (source, answer) = (each(Source.all), each(Answer.all))
+  example = each(Example.nursery, Example.bare)
+  first = open_clock(daily_chimes([("07:00", "C D")]))
+  tab = ask_for(example, source, first)
+  expect names(first) == ["Chime 1"]
+  match answer {
+    :agree => tab.click("Open them")
+    :refuse => tab.click("Keep mine")
+    :escape => tab.press("escape")
+    :leave => tab.reload()
+  }
+
+  expect tab.count(css("dialog")) == 0
+  first.reload()
+  expect names(first) == if answer == :agree { names_in(example) } else { ["Chime 1"] }
+}
+
+test "an example gives way to another clock with no question" {
+  tab = ask_for(:nursery, each(Source.all), open_tab("/"))
+  expect names(tab) == names_in(:nursery) and tab.count(css("dialog")) == 0
 }
