@@ -20,7 +20,8 @@ It's written in Stet, whose pages are experimental. It has only been tried in Ch
 - **Read the barrel** end on, or unrolled at the foot of the page. A chime's number is its start mark.
 - **Shrink it** with a suggestion, which you can hear before you apply it.
 - Your chimes are saved in the browser, and **Copy link** shares them. Undo lasts until you reload,
-  or until another tab changes the chimes.
+  or until another tab changes the chimes, and goes back 200 steps. A link or an example asks before
+  it replaces chimes of your own.
 
 ## The rules that it keeps
 

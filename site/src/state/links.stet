@@ -3,7 +3,6 @@ import browser
 import router
 import widgets/toasts
 import ../rules/link
-import ../rules/score { Score }
 import ./workshop
 
 pub action copy_link() {
@@ -17,28 +16,17 @@ pub action copy_link() {
   }
 }
 
-// The chimes in a link, while they wait for leave to replace someone's own. This isn't asked by
-// `dialog.confirm`, which takes a link that's pasted into an open tab for Back, and declines.
-pub var offered: Score? = none
-
 task open_link {
   restart on router.fragment()
 
   fragment = router.fragment()
   if not fragment.starts_with(link.prefix) { return }
-  @offered = link.read(fragment)
-  if @offered is none {
+  if link.read(fragment) is some(sent) {
+    workshop.offer(:link(sent))
+  } else {
     toasts.show("That link is damaged, so your chimes were left alone.", kind: :error)
-  } else if @offered == workshop.current or workshop.is_example {
-    accept_offer()
   }
 
   // Otherwise a reload would offer the link's chimes again, in place of later changes.
   router.replace("/")
 }
-
-pub fn accept_offer() {
-  if @offered.take() is some(sent) { workshop.replace_all(sent) }
-}
-
-pub fn decline_offer() { @offered = none }

@@ -1,6 +1,7 @@
 // The chimes that are being worked on, and their barrel. Each change is saved, and can be undone.
 import storage
 import extra/undo
+import widgets/toasts
 import ../rules/barrel { Barrel }
 import ../rules/examples { Example }
 import ../rules/score { Chime, Id, Score }
@@ -15,10 +16,15 @@ var history = undo.History<Snapshot>.new(max_steps: 200)
 var chosen: Id? = none
 var is_typing = false
 
+// Another clock, to take the place of all the chimes.
+pub type Offer = example(Example) | link(Score)
+
+// The offer that's waiting for an answer.
+pub var offered: Offer? = none
+
 pub live current = @saved.value
 pub live tunes = @current.tunes()
 pub live barrel = Barrel(@tunes)
-pub live is_example = Example.all.any(example => example.score() == @current)
 pub live can_undo = @history.can_undo()
 pub live can_redo = @history.can_redo()
 
@@ -58,7 +64,31 @@ pub fn remove(id: Id) {
   replace_all(next)
 }
 
-pub fn replace_all(next: Score) {
+// Undo doesn't outlast the tab, so someone's own chimes are only replaced if they agree.
+pub fn offer(other: Offer) {
+  if other.score() == @current { return }
+  @offered = other
+  if Example.all.any(example => example.score() == @current) { accept_offer() }
+}
+
+pub fn accept_offer() {
+  other = @offered.take() else return
+  replace_all(other.score())
+  if other is :example(example) {
+    toasts.show("Opened “{example.title}”. Undo brings back the chimes that you had.")
+  }
+}
+
+pub fn decline_offer() { @offered = none }
+
+fn Offer.score(self) -> Score {
+  match self {
+    :example(example) => example.score()
+    :link(sent) => sent
+  }
+}
+
+fn replace_all(next: Score) {
   finish_typing()
   if next == @current { return }
   @history.record(snapshot())

@@ -2,16 +2,9 @@
 import icons { Icon }
 import widgets/dialog
 import widgets/menus
-import widgets/toasts
 import ../rules/examples { Example }
 import ../state/links
-import ../state/workshop
-
-fn open_example(example: Example) {
-  if example.score() == workshop.current { return }
-  workshop.replace_all(example.score())
-  toasts.show("Opened “{example.title}”. Undo brings back the chimes that you had.")
-}
+import ../state/workshop { Offer }
 
 pub view Toolbar() {
   <div class="row toolbar">
@@ -36,21 +29,28 @@ pub view Toolbar() {
     <menus.Menu class="ghost">
       view label() { "Start from" <Icon name={icons.chevron_down}/> }
       for example in Example.all {
-        <menus.MenuItem on.click={open_example(example)}>{example.title}</menus.MenuItem>
+        <menus.MenuItem on.click={workshop.offer(:example(example))}>{example.title}</menus.MenuItem>
       }
     </menus.Menu>
     <button class="ghost" on.click={links.copy_link()}><Icon name={icons.link}/>"Copy link"</button>
   </div>
-  if links.offered is not none { <Offer/> }
+  if workshop.offered is some(offer) { <Question offer={offer}/> }
 }
 
-view Offer() {
-  <dialog.AlertDialog class="confirm" aria-label="Open the link" on.close={links.decline_offer()}>
-    <h2>"Open the chimes in this link?"</h2>
+// This isn't asked by `dialog.confirm`, which takes a link that's pasted into an open tab for Back,
+// and declines.
+view Question(offer: Offer) {
+  question = match offer {
+    :example(example) => "Open the chimes of “{example.title}”?"
+    :link(_) => "Open the chimes in this link?"
+  }
+
+  <dialog.AlertDialog class="confirm" aria-label={question} on.close={workshop.decline_offer()}>
+    <h2>{question}</h2>
     <p>"They’ll take the place of the ones that you’ve written."</p>
     <div class="confirm-buttons">
-      <button on.click={links.decline_offer()}>"Keep mine"</button>
-      <button class="primary" on.click={links.accept_offer()}>"Open them"</button>
+      <button on.click={workshop.decline_offer()}>"Keep mine"</button>
+      <button class="primary" on.click={workshop.accept_offer()}>"Open them"</button>
     </div>
   </dialog.AlertDialog>
 }
