@@ -41,43 +41,62 @@ function connect(browser) {
   }
 }
 
-// `visit(prepare, ...args)` opens the site in a new tab, where `prepare` runs before the page does.
-// It gives a function that runs another function in that tab, and returns its answer.
-export async function withSite(folder, use) {
-  const server = await serve(folder)
-  const profile = await mkdtemp(join(tmpdir(), "chimes-"))
-
+function launch(profile) {
   // Chromium can't start its sandbox as root. It only ever opens this site.
   const flags = ["--headless", "--remote-debugging-pipe", `--user-data-dir=${profile}`]
   if (process.getuid?.() === 0) flags.push("--no-sandbox")
+
+  // It gets a process group of its own, so that all its parts can be killed at once.
   const browser = spawn(process.env.CHROME_PATH ?? process.env.CHROME ?? "chromium", flags, {
     stdio: ["ignore", "ignore", "ignore", "pipe", "pipe"],
     timeout: 300_000,
+    detached: true,
   })
 
-  const send = connect(browser)
-  const closed = once(browser, "close")
-  const call = (f, args) => `(${f})(...${JSON.stringify(args)})`
+  return { browser, send: connect(browser), closed: once(browser, "close") }
+}
 
-  async function visit(prepare, ...args) {
-    const { targetId } = await send("Target.createTarget", { url: "about:blank" })
-    const { sessionId } = await send("Target.attachToTarget", { targetId, flatten: true })
-    await send("Page.enable", {}, sessionId)
-    await send("Page.addScriptToEvaluateOnNewDocument", { source: call(prepare, args) }, sessionId)
-    await send("Page.navigate", { url: `http://127.0.0.1:${server.address().port}/` }, sessionId)
-    return async (f, ...args) => {
-      const options = { expression: call(f, args), awaitPromise: true, returnByValue: true }
-      const { result, exceptionDetails } = await send("Runtime.evaluate", options, sessionId)
-      if (exceptionDetails) throw new Error(result.description)
-      return result.value
-    }
+const call = (f, args) => `(${f})(...${JSON.stringify(args)})`
+
+async function openTab(send, url, prepare, args) {
+  const { targetId } = await send("Target.createTarget", { url: "about:blank" })
+  const { sessionId } = await send("Target.attachToTarget", { targetId, flatten: true })
+  await send("Page.enable", {}, sessionId)
+  await send("Page.addScriptToEvaluateOnNewDocument", { source: call(prepare, args) }, sessionId)
+  await send("Page.navigate", { url }, sessionId)
+  return async (f, ...args) => {
+    const options = { expression: call(f, args), awaitPromise: true, returnByValue: true }
+    const { result, exceptionDetails } = await send("Runtime.evaluate", options, sessionId)
+    if (exceptionDetails) throw new Error(result.description)
+    return result.value
   }
+}
 
+// Each session gets a new run of the browser, with the same profile, and ends with it being killed.
+//
+// A session is given `visit(prepare, ...args)`, which opens the site in a new tab, where `prepare`
+// runs before the page does. That gives a function that runs another function in that tab, and
+// returns its answer.
+export async function withSite(folder, ...sessions) {
+  const server = await serve(folder)
+  const url = `http://127.0.0.1:${server.address().port}/`
+  const profile = await mkdtemp(join(tmpdir(), "chimes-"))
   try {
-    await Promise.race([use(visit), closed.then(() => Promise.reject(new Error("Chromium ended")))])
+    for (const session of sessions) {
+      const { browser, send, closed } = launch(profile)
+      const visit = (prepare, ...args) => openTab(send, url, prepare, args)
+      const ended = closed.then(() => Promise.reject(new Error("Chromium ended")))
+      try {
+        await Promise.race([session(visit), ended])
+      } finally {
+        if (browser.pid && browser.exitCode === null && browser.signalCode === null) {
+          process.kill(-browser.pid, "SIGKILL")
+        }
+
+        await closed
+      }
+    }
   } finally {
-    browser.kill()
-    await closed
     server.close()
     await rm(profile, { recursive: true, force: true, maxRetries: 10 })
   }
