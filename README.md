@@ -67,7 +67,8 @@ tested:
 - What reaches the loudspeaker. test/loudspeaker.mjs records the built site's sound in Chromium, on a
   simulated clock. It checks that each bell is audible and within 0.5% of its pitch, that a tune
   keeps its rhythm, and that three very busy days don't clip.
-- Reading typed notes, saving, Undo and links.
+- Reading typed notes, saving, Undo and links. test/crash.mjs kills Chromium a few seconds after a
+  change, and finds the change when it's reopened.
 
 Saved chimes and links are checked each time that they're read, and refused if they break a limit.
 

@@ -154,9 +154,8 @@ async function theBusiestDayDoesNotClip(visit) {
   }
 }
 
-await withSite(process.env.SITE, async visit => {
-  for (const check of [eachBellIsAudibleAndInTune, aTuneKeepsItsRhythm, theBusiestDayDoesNotClip]) {
-    await check(visit)
-    console.log(`ok: ${check.name}`)
-  }
-})
+// Each check has a profile of its own, where no saved change hides the chimes that it's given.
+for (const check of [eachBellIsAudibleAndInTune, aTuneKeepsItsRhythm, theBusiestDayDoesNotClip]) {
+  await withSite(process.env.SITE, check)
+  console.log(`ok: ${check.name}`)
+}

@@ -6,8 +6,13 @@ import ../rules/barrel { Barrel }
 import ../rules/examples { Example }
 import ../rules/score { Chime, Id, Score }
 
-// Undo would otherwise erase what another tab has done.
-live saved = storage.slot("chimes", Example.castle.score(), on.outside_change: forget_history())
+// Earlier builds saved the chimes here. They stand until the first change.
+live inherited = storage.slot("chimes", Example.castle.score())
+
+// Only this area outlasts a crash of the browser. The history is forgotten because Undo would
+// otherwise erase what another tab has done.
+live saved =
+  storage.slot("chimes", @inherited.value, area: :unsent, on.outside_change: forget_history())
 
 // The selection is undone with the score, so that the editor shows what came back.
 data Snapshot { score: Score, chosen: Id? }

@@ -6,7 +6,7 @@ import ../rules/score { Chime, Score, read_clock }
 
 pub fn open_clock(written: Score) -> BrowserTab {
   tab = open_tab("/")
-  tab.store(:local, "chimes", json.encode(written))
+  tab.store(:unsent, "chimes", json.encode(written))
   tab
 }
 

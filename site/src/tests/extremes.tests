@@ -17,7 +17,7 @@ fn open_fullest_clock() -> BrowserTab {
   }
 
   tab = open_tab("/")
-  tab.store(:local, "chimes", json.encode(fullest))
+  tab.store(:unsent, "chimes", json.encode(fullest))
   tab
 }
 

@@ -12,6 +12,16 @@ test "the chimes are still there after a reload" {
   expect tab.value("Notes") == "B A G" and tab.is_disabled("Undo")
 }
 
+test "chimes that an earlier build saved are carried over" {
+  tab = open_tab("/")
+  tab.store(:local, "chimes", `{"chimes":[{"id":4,"name":"Mine","notes":["b","a"]}]}`)
+  tab.reload()
+  expect tab.value("Name") == "Mine" and tab.value("Notes") == "B A"
+  tab.type("Notes", "G")
+  tab.reload()
+  expect tab.value("Name") == "Mine" and tab.value("Notes") == "G"
+}
+
 test "what's typed in one field is one step to undo and redo" {
   tab = open_tab("/")
   tab.type("Name", "Reveille")
@@ -54,7 +64,7 @@ test "two tabs keep each other's changes, and neither can undo the other's" {
 
 test "saved text that can't be read gives the castle" {
   tab = open_tab("/")
-  tab.store(:local, "chimes", `{"chimes":[{"id":12}]}`)
+  tab.store(:unsent, "chimes", `{"chimes":[{"id":12}]}`)
   tab.reload()
   expect tab.is_visible("8 of 10")
 }
