@@ -58,3 +58,13 @@ test "an example gives way to another clock with no question" {
   tab = ask_for(:nursery, each(Source.all), open_tab("/"))
   expect names(tab) == names_in(:nursery) and tab.count(css("dialog")) == 0
 }
+
+const unreadable_notice =
+  "The chimes that were saved in this browser can’t be read. A change here will take their place."
+
+test "saved chimes that can't be read aren't passed off as the castle" {
+  tab = open_tab("/")
+  tab.store(:unsent, "chimes", `{"chimes":[{"id":0,"name":"Mine","notes":["c","c_sharp"]}]}`)
+  tab.reload()
+  expect tab.is_visible(unreadable_notice)
+}
