@@ -1,5 +1,5 @@
 // Another clock can come from the examples or from a link. Neither may cost someone their chimes.
-import test_tabs { BrowserTab, css, open_tab }
+import test_tabs { BrowserTab, TabStorageArea, css, open_tab }
 import ../rules/examples { Example }
 import ../rules/link
 import ./clocks { daily_chimes, open_clock }
@@ -67,4 +67,24 @@ test "saved chimes that can't be read aren't passed off as the castle" {
   tab.store(:unsent, "chimes", `{"chimes":[{"id":0,"name":"Mine","notes":["c","c_sharp"]}]}`)
   tab.reload()
   expect tab.is_visible(unreadable_notice)
+}
+
+test "whatever is saved and can't be read is announced, and kept until its writer agrees" {
+  area = each(TabStorageArea.unsent, TabStorageArea.local)
+  (text, source) = each(
+    (`{"chimes":[{"id":0,"na`, Source.menu),
+    (`{"chimes":[{"id":0,"name":"Mine","repeat":"weekly"}]}`, Source.pasted_link),
+    (`{"chimes":[{"id":0,"name":"A"},{"id":0,"name":"B"}]}`, Source.link_in_new_tab),
+  )
+
+  first = open_tab("/")
+  expect not first.is_visible(unreadable_notice)
+  first.store(area, "chimes", text)
+  first.reload()
+  tab = ask_for(:nursery, source, first)
+  tab.click("Keep mine")
+  expect tab.is_visible(unreadable_notice) and tab.stored(area, "chimes") == text
+
+  ask_for(:nursery, :menu, tab).click("Open them")
+  expect names(tab) == names_in(:nursery) and not tab.is_visible(unreadable_notice)
 }
