@@ -71,6 +71,7 @@ tested:
   change, and finds the change when it's reopened.
 
 Saved chimes and links are checked each time that they're read, and refused if they break a limit.
+The page says so in either case.
 
 No test judges whether the bells sound good, or uses a real sound device.
 

@@ -41,6 +41,11 @@ view Page() {
       <Toolbar/>
     </header>
     <main>
+      if workshop.is_unreadable {
+        <p class="alert warning" role="alert">
+          "The chimes that were saved in this browser can’t be read. A change here will take their place."
+        </p>
+      }
       <Stage/>
       <div class="bench">
         <ChimeList/>

@@ -30,6 +30,7 @@ pub var offered: Offer? = none
 pub live current = @saved.value
 pub live tunes = @current.tunes()
 pub live barrel = Barrel(@tunes)
+pub live is_unreadable = @saved.is_unreadable or (@saved.found is none and @inherited.is_unreadable)
 pub live can_undo = @history.can_undo()
 pub live can_redo = @history.can_redo()
 
@@ -73,7 +74,8 @@ pub fn remove(id: Id) {
 pub fn offer(other: Offer) {
   if other.score() == @current { return }
   @offered = other
-  if Example.all.any(example => example.score() == @current) { accept_offer() }
+  is_example = Example.all.any(example => example.score() == @current)
+  if is_example and not @is_unreadable { accept_offer() }
 }
 
 pub fn accept_offer() {
