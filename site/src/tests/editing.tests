@@ -19,6 +19,13 @@ test "pressing the grid writes the tune, and the barrel follows" {
   expect tab.texts(css(".totals dd")) == ["59", "44", "15"]
 }
 
+test "pressing the grid leaves alone the rests that were typed at the end" {
+  tab = open_tab("/")
+  tab.type("Notes", "C D - -")
+  tab.click("G at note 1")
+  expect tab.value("Notes") == "G D - -"
+}
+
 test "typing is left as it is until the field is left" {
   tab = open_tab("/")
   tab.type("Notes", "ceg")
