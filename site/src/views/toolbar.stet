@@ -29,7 +29,9 @@ pub view Toolbar() {
     <menus.Menu class="ghost">
       view label() { "Start from" <Icon name={icons.chevron_down}/> }
       for example in Example.all {
-        <menus.MenuItem on.click={workshop.offer(:example(example))}>{example.title}</menus.MenuItem>
+        <menus.MenuItem on.click={workshop.offer(:example(example))}>
+          {example.title}
+        </menus.MenuItem>
       }
     </menus.Menu>
     <button class="ghost" on.click={links.copy_link()}><Icon name={icons.link}/>"Copy link"</button>
