@@ -58,13 +58,18 @@ pub fn tune(text: Str) -> Tune {
 // What a press on the grid does. It sets the note, with rests to reach it if it's past the end, or
 // clears it if it was set. Rests at the end would only waste room, so they're dropped.
 pub fn toggled(notes: Tune, at: Size, bell: Note) -> Tune {
-  require at < max_notes
+  require at < max_notes and bell != :rest
   claim every i in 0..max_notes {
     was = notes.get(i) else :rest
     (result.get(i) else :rest) == if i != at { was } else if was == bell { :rest } else { bell }
   }
 
-  claim result.last() != :rest
+  // A tune keeps all its steps, unless its very last one is cleared.
+  claim if at == notes.size - 1 and notes[at] == bell {
+    result.last() != :rest
+  } else {
+    result.size == max(notes.size, at + 1)
+  }
 
   var changed: List<Note> = notes
   while changed.size <= at { changed.push(:rest) }
