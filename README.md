@@ -50,8 +50,8 @@ The plan of a performance (day.stet, performance.stet):
 Editing (score.stet, notes.stet):
 
 - Adding, changing or removing a chime leaves the others as they were, and adding is refused only
-  when there are ten. Setting or clearing a note changes no other, except that rests at the end are
-  dropped.
+  when there are ten. Setting or clearing a note changes no other, except that clearing a tune's
+  last step drops the rests that led up to it.
 
 The proofs stop at those plain functions, and are about calls that return. Only the pinning of the
 barrel is also proved never to panic or hang. No proof covers state/ or views/, so the rest is only

@@ -56,7 +56,7 @@ pub fn tune(text: Str) -> Tune {
 }
 
 // What a press on the grid does. It sets the note, with rests to reach it if it's past the end, or
-// clears it if it was set. Rests at the end would only waste room, so they're dropped.
+// clears it if it was set. Clearing the last note also drops the rests that led up to it.
 pub fn toggled(notes: Tune, at: Size, bell: Note) -> Tune {
   require at < max_notes and bell != :rest
   claim every i in 0..max_notes {
@@ -74,6 +74,9 @@ pub fn toggled(notes: Tune, at: Size, bell: Note) -> Tune {
   var changed: List<Note> = notes
   while changed.size <= at { changed.push(:rest) }
   changed[at] = if changed[at] == bell { :rest } else { bell }
-  while changed.last() == :rest { _ = changed.pop() }
+  if at == changed.size - 1 {
+    while changed.last() == :rest { _ = changed.pop() }
+  }
+
   changed
 }
