@@ -1,6 +1,7 @@
 // A day is stopped by any change, and by ringing a chime alone. Going on from there starts over the
 // chime that was cut short, and leaves alone those that had finished.
 import test_tabs { BrowserTab, becomes_true, css, wait }
+import ../rules/link
 import ../state/belfry { Belfry }
 import ./clocks { daily_chimes, open_clock }
 import ./listener { Listener, heard }
@@ -85,6 +86,22 @@ test "a new chime isn't taken for the finished one that it replaces" {
   tab.click("Play on")
   wait(6s)
   expect heard() == "C D E G G G A A B B F"
+}
+
+test "nor is a chime of another clock" {
+  tab = play_pair_until("C D E G")
+  tab.visit("/#{link.write(daily_chimes([("06:30", "F F")]))}")
+  tab.click("Open them")
+  wait(6s)
+  expect heard() == "C D E G F F"
+}
+
+test "a finished chime whose notes are cleared and brought back is still finished" {
+  tab = play_pair_until("C D E G")
+  tab.type("Notes", "")
+  tab.click("Undo")
+  wait(6s)
+  expect heard() == "C D E G G G A A B B"
 }
 
 test "setting the clock back rings the finished chime again" {
