@@ -87,8 +87,9 @@ No test judges whether the bells sound good, or uses a real sound device.
   the castle's day takes under two minutes. After a change or a skip, each has its slow ringing
   again. Chimes that are due together ring in the list's order.
 - A day that's stopped, by a change or to hear one chime, goes on from where it was. A chime that was
-  cut short starts over, and one whose last bell was struck is left alone, unless all its notes are
-  then cleared. Setting the clock rings all that's due from that minute on.
+  cut short starts over, and one whose last bell was struck is left alone, however it's then edited.
+  A new chime, or one of another clock, isn't taken for it. Setting the clock rings all that's due
+  from that minute on.
 - Between chimes the hammers' tips swing clear, and the barrel winds on to the next start mark.
 
 ## How it works

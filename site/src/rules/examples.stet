@@ -11,9 +11,10 @@ pub table Example | title: Str {
 
 pub fn Example.score(self) -> Score {
   var written = Score()
+  origin = Int(self)
   for chime in @chimes() {
-    id = written.add(chime.name) else panic("an example has at most ten chimes")
-    written.update(Chime { ..chime, id })
+    id = written.add(chime.name, origin) else panic("an example has at most ten chimes")
+    written.update(Chime { ..chime, id, origin })
   }
 
   written

@@ -8,7 +8,7 @@ part proofs/performance
 import ./barrel { Barrel }
 import ./day { Cue, Minute }
 import ./notes { Note, Tune }
-import ./score { Chimes, Id, Score, minutes_a_day }
+import ./score { Chimes, Identity, Score, minutes_a_day }
 
 const stately_step = 340
 const hurried_step = 130
@@ -19,10 +19,10 @@ const dying_away = 900
 
 // Where the clock and the barrel stand. `step` is the next to reach the hammers. `rung` has the
 // chimes that have already finished in this minute, since several can be due in one.
-pub data Stance { minute: Minute = 0, step: Size = 0, rung: List<Id> = [] }
+pub data Stance { minute: Minute = 0, step: Size = 0, rung: List<Identity> = [] }
 
 fn Stance.is_before(self, cue: Cue, chimes: Chimes) -> Bool {
-  @minute < cue.minute or (@minute == cue.minute and not @rung.has(chimes[cue.index].id))
+  @minute < cue.minute or (@minute == cue.minute and not @rung.has(chimes[cue.index].identity()))
 }
 
 type StepTime = Int where it == stately_step or it == hurried_step
@@ -96,7 +96,7 @@ pub fn cues_ahead(chimes: Chimes, from: Stance) -> List<Cue> {
     result.has(cue)
       == (day.is_cue(cue, chimes)
         and cue.minute >= from.minute
-        and not (cue.minute == from.minute and from.rung.has(chimes[cue.index].id)))
+        and not (cue.minute == from.minute and from.rung.has(chimes[cue.index].identity())))
   }
 
   day.cues(chimes).filter(cue => from.is_before(cue, chimes))
@@ -246,18 +246,22 @@ pub fn Pose.lift(self, barrel: Barrel, bell: Note) -> F64 {
 // Where things come to rest if they're stopped at this time.
 pub fn Performance.stance_at(self, time: F64) -> Stance {
   claim is_stop(self, time, result.minute)
-  claim every id: Id {
-    result.rung.has(id)
-      == ((result.minute == @from.minute and @from.rung.has(id)) or any act in @acts {
-        act.cue.minute == result.minute and act.has_rung(time) and @chimes[act.cue.index].id == id
+  claim every chime: Identity {
+    result.rung.has(chime)
+      == ((result.minute == @from.minute and @from.rung.has(chime)) or any act in @acts {
+        act.cue.minute == result.minute
+          and act.has_rung(time)
+          and @chimes[act.cue.index].identity() == chime
       })
   }
 
   minute = @minute_after(time)
   step = (@pose_at(time).position + 0.5).round().to_int() else 0
-  var rung: List<Id> = if minute == @from.minute { @from.rung } else { [] }
+  var rung: List<Identity> = if minute == @from.minute { @from.rung } else { [] }
   for act in @acts {
-    if act.cue.minute == minute and act.has_rung(time) { rung.push(@chimes[act.cue.index].id) }
+    if act.cue.minute == minute and act.has_rung(time) {
+      rung.push(@chimes[act.cue.index].identity())
+    }
   }
 
   Stance { minute, step: step.floor_mod(max(@barrel.size(), 1)), rung }
@@ -287,7 +291,8 @@ pub proof fn finished_chime_is_left_alone(show: Performance, time: F64, changed:
   require show.stance_at(time) returns _
   require cues_ahead(changed, show.stance_at(time)).has(cue)
   claim every act in show.acts {
-    if act.has_rung(time) and show.chimes[act.cue.index].id == changed[cue.index].id {
+    if act.has_rung(time)
+        and show.chimes[act.cue.index].identity() == changed[cue.index].identity() {
       act.cue.minute < cue.minute
     }
   }

@@ -26,7 +26,7 @@ type Draft = List<(Tune, Repeat, BusyTime)> where it.size <= 5
 fn score_of(draft: Draft) -> Score {
   var written = Score()
   for (notes, repeat, time) in draft {
-    id = written.add("") else panic("there's room")
+    id = written.add("", 0) else panic("there's room")
     written.update(Chime { id, name: "", notes, repeat, time })
   }
 

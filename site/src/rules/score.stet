@@ -22,13 +22,24 @@ pub table Repeat | label: Str           | past: Int? {
   quarter_to     | "Every quarter to"   | 45
 }
 
-// `time` only matters if it rings once a day.
+// `time` only matters if it rings once a day. `origin` tells it from other chimes that have had its
+// id, here or on another clock. It's drawn at random when someone adds a chime.
 pub data Chime {
   key id: Id,
   name: Name,
   notes: Tune = [],
   repeat: Repeat = :daily,
   time: TimeOfDay = 12 * 60,
+  origin: Int = 0,
+}
+
+// Which chime this is, whatever has been done to it.
+pub data Identity { id: Id, origin: Int }
+
+pub fn Chime.identity(self) -> Identity {
+  claim result.id == @id and result.origin == @origin
+
+  Identity { id: @id, origin: @origin }
 }
 
 pub fn Chime.title(self) -> Text {
@@ -57,14 +68,14 @@ pub fn Score.index_of(self, id: Id) -> Size? { @chimes.find_where(chime => chime
 pub fn Score.is_full(self) -> Bool { @chimes.size == max_tunes }
 
 // Adds a chime with no notes, unless there are ten already.
-pub fn Score.add(edit self, name: Name) -> Id? {
-  claim if result is some(id) { @chimes == old @chimes + [Chime { id, name }] }
+pub fn Score.add(edit self, name: Name, origin: Int) -> Id? {
+  claim if result is some(id) { @chimes == old @chimes + [Chime { id, name, origin }] }
   claim if result is none { @chimes == old @chimes and @chimes.size == 10 }
 
   if @is_full() { return none }
   for id in 0..max_tunes {
     if @index_of(id) is none {
-      @chimes.push(Chime { id, name })
+      @chimes.push(Chime { id, name, origin })
       return id
     }
   }

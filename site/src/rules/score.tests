@@ -8,10 +8,10 @@ test "a time reads back" (time: TimeOfDay) { expect read_clock(clock_text(time))
 
 test "there's room for ten chimes, and a removed one's id is used again" {
   var score = Score()
-  for id in 0..10 { expect score.add("Bell") == id }
-  expect score.add("One too many") is none
+  for id in 0..10 { expect score.add("Bell", 0) == id }
+  expect score.add("One too many", 0) is none
   score.remove(4)
-  expect score.add("New") == 4
+  expect score.add("New", 0) == 4
   expect score.chimes.map(chime => chime.id) == [0, 1, 2, 3, 5, 6, 7, 8, 9, 4]
 }
 

@@ -150,12 +150,6 @@ task follow_changes {
 
   was_playing = @is_playing_day
   stop()
-
-  // A new chime may have the id of a removed one that had rung. It starts with no notes.
-  for blank in workshop.current.chimes.filter(it => it.notes.is_empty()) {
-    @resting.rung.retain(id => id != blank.id)
-  }
-
   if was_playing { begin_day() }
 }
 

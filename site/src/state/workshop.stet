@@ -47,7 +47,7 @@ pub fn add_chime() {
   var number = @current.chimes.size + 1
   while @current.chimes.any(chime => chime.name == "Chime {number}") { number += 1 }
   var next = copy @current
-  id = next.add("Chime {number}") else return
+  id = next.add("Chime {number}", Random.below(1_000_000_000)) else return
   replace_all(next)
   select(id)
 }

@@ -15,9 +15,9 @@ pub fn daily_chimes(chimes: [(Str, Str)]) -> Score {
   var written = Score()
   for index, (at, spelled) in chimes {
     name = "Chime {index + 1}"
-    id = written.add(name) else panic("there are at most ten chimes")
+    id = written.add(name, Random.below(1_000_000_000)) else panic("there are at most ten chimes")
     time = read_clock(at) else panic("the time is misspelled")
-    written.update(Chime { id, name, notes: tune(spelled), time })
+    written.update(Chime { ..written.chimes[id], notes: tune(spelled), time })
   }
 
   written

@@ -11,7 +11,7 @@ with test_tabs, Belfry = Listener {}
 // Ten hourly chimes of sixteen notes, with the longest names.
 fn open_fullest_clock() -> BrowserTab {
   var fullest = Score(), dice = random.new(1)
-  while fullest.add("W".repeat(30)) is some(id) {
+  while fullest.add("W".repeat(30), 0) is some(id) {
     notes = List.filled_by(16, _ => Note.all[dice.below(Note.all.size)])
     fullest.update(Chime { ..fullest.chimes[id], notes, repeat: :half_past })
   }
