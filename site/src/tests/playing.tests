@@ -1,5 +1,6 @@
 import test_tabs { BrowserTab, css, open_tab, wait }
 import ../state/belfry { Belfry }
+import ./clocks { daily_chimes, open_clock }
 import ./listener { Listener, heard }
 
 with test_tabs, Belfry = Listener {}
@@ -167,4 +168,12 @@ test "the barrel stays where a chime leaves it" {
   // That took the first six steps, so the seventh now stands where the first did.
   height = tab.attribute(css(".pin[data-step='7'] circle"), "cy")?.to_float()
   expect height?.to_fixed(1) == "176.6"
+}
+
+test "a day that's paused at dawn offers to play on" {
+  tab = open_clock(daily_chimes([("06:00", "C D E")]))
+  tab.click("Play the day")
+  wait(1s)
+  tab.click("Pause")
+  expect tab.texts(css(".play")) == ["Play on"]
 }
