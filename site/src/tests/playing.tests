@@ -1,4 +1,4 @@
-import test_tabs { BrowserTab, css, open_tab, wait }
+import test_tabs { BrowserTab, becomes_true, css, open_tab, wait }
 import ../state/belfry { Belfry }
 import ./clocks { daily_chimes, open_clock }
 import ./listener { Listener, heard }
@@ -176,4 +176,25 @@ test "a day that's paused at dawn offers to play on" {
   wait(1s)
   tab.click("Pause")
   expect tab.texts(css(".play")) == ["Play on"]
+}
+
+type Interruption = pause | change | solo | skip_to_end
+
+test "wherever the day was left, “Play the day” shows just when a press would play all of it" {
+  tab = open_clock(daily_chimes([("06:00", "C D"), ("06:00", "E F"), ("06:30", "G A")]))
+  tab.set_frame_rate(10)
+  tab.click("Play the day")
+  so_far = each("C", "C D E", "C D E F G")
+  expect becomes_true(5s, () => heard() == so_far)
+  interruption = each(Interruption.all)
+  if interruption == :skip_to_end { tab.type("Time of day", "1440") }
+  tab.click("Pause")
+  if interruption == :change { tab.type("Name", "X") }
+  if interruption == :solo { tab.click("Ring it") }
+
+  (label, before) = (tab.texts(css(".play"))[0], heard())
+  tab.click("4×")
+  tab.click(label)
+  wait(3s)
+  expect (heard() == "{before} C D E F G A") == (label == "Play the day")
 }
