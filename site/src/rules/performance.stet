@@ -21,6 +21,11 @@ const dying_away = 900
 // chimes that have already finished in this minute, since several can be due in one.
 pub data Stance { minute: Minute = 0, step: Size = 0, rung: List<Identity> = [] }
 
+// Whether some of the day has gone by, and some is still to come.
+pub fn Stance.is_mid_day(self) -> Bool {
+  (@minute > 0 or not @rung.is_empty()) and @minute < minutes_a_day
+}
+
 fn Stance.is_before(self, cue: Cue, chimes: Chimes) -> Bool {
   @minute < cue.minute or (@minute == cue.minute and not @rung.has(chimes[cue.index].identity()))
 }

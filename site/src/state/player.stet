@@ -36,6 +36,7 @@ pub var is_muted = false
 pub live kind = @run?.kind
 pub live is_moving = @run is not none and not @is_paused
 pub live is_playing_day = @is_moving and @kind == :day
+pub live is_mid_day = @kind == :day or @resting.is_mid_day()
 pub live pose: Pose = @run?.show.pose_at(@elapsed) else @resting.pose()
 pub live minute: Minute = @pose.minute.floor().to_int_clamped(0, minutes_a_day)
 
@@ -83,7 +84,7 @@ pub fn play_day() {
   }
 
   stop()
-  if @resting.minute == minutes_a_day { @resting = Stance { step: @resting.step } }
+  if not @is_mid_day { @resting = Stance { step: @resting.step } }
   begin_day()
 }
 

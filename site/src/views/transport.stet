@@ -36,7 +36,7 @@ view PlayButton() {
     <Icon name={if player.is_playing_day { icons.pause } else { icons.play }}/>
     if player.is_playing_day {
       "Pause"
-    } else if 0 < player.minute < minutes_a_day {
+    } else if player.is_mid_day {
       "Play on"
     } else {
       "Play the day"
