@@ -7,8 +7,9 @@ import { withSite } from "./chromium.mjs"
 const rate = 48_000
 
 // This runs in the tab, before the page. It takes over the clock that frames and sound go by, so a
-// busy machine makes the same recording as an idle one.
-function fitRecorder(chimes, rate, seconds) {
+// busy machine makes the same recording as an idle one. A real device's clock moves on a buffer at
+// a time, which is `tickMs`.
+function fitRecorder(chimes, rate, seconds, { tickMs = 1 } = {}) {
   localStorage.setItem("chimes", JSON.stringify({ chimes }))
   let now = 0, frames = new Map(), nextId = 1, recorder
   window.requestAnimationFrame = callback => (frames.set(nextId, callback), nextId++)
@@ -20,7 +21,7 @@ function fitRecorder(chimes, rate, seconds) {
       super(1, rate * seconds, rate)
       recorder = this
     }
-    get currentTime() { return now / 1000 }
+    get currentTime() { return Math.floor(now / tickMs) * tickMs / 1000 }
     async resume() { this.isResumed = true }
   }
 
@@ -119,7 +120,7 @@ async function eachBellIsAudibleAndInTune(visit) {
 
 async function aTuneKeepsItsRhythm(visit) {
   const notes = ["c", "d", "rest", "e", "f", "g", "rest", "rest", "a"]
-  const inTab = await visit(fitRecorder, [{ id: 0, name: "Tune", notes }], rate, 5)
+  const inTab = await visit(fitRecorder, [{ id: 0, name: "Tune", notes }], rate, 5, { tickMs: 10 })
   const times = onsets(await inTab(async () => {
     await press("Ring it")
     await runUntil(5)
