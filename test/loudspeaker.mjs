@@ -8,10 +8,10 @@ const rate = 48_000
 
 // This runs in the tab, before the page. It takes over the clock that frames and sound go by, so a
 // busy machine makes the same recording as an idle one. A real device's clock moves on a buffer at
-// a time, which is `tickMs`.
-function fitRecorder(chimes, rate, seconds, { tickMs = 1 } = {}) {
+// a time, which is `tickMs`, and a real page gets to each frame up to `busyMs` after its time.
+function fitRecorder(chimes, rate, seconds, { tickMs = 1, busyMs = 0 } = {}) {
   localStorage.setItem("chimes", JSON.stringify({ chimes }))
-  let now = 0, frames = new Map(), nextId = 1, recorder
+  let now = 0, lateness = 0, frames = new Map(), nextId = 1, recorder
   window.requestAnimationFrame = callback => (frames.set(nextId, callback), nextId++)
   window.cancelAnimationFrame = id => frames.delete(id)
 
@@ -21,8 +21,14 @@ function fitRecorder(chimes, rate, seconds, { tickMs = 1 } = {}) {
       super(1, rate * seconds, rate)
       recorder = this
     }
-    get currentTime() { return Math.floor(now / tickMs) * tickMs / 1000 }
+    get currentTime() { return Math.floor((now + lateness) / tickMs) * tickMs / 1000 }
     async resume() { this.isResumed = true }
+  }
+
+  // A real device can't start a sound in the past, as a recording could.
+  const start = AudioBufferSourceNode.prototype.start
+  AudioBufferSourceNode.prototype.start = function (when = 0) {
+    start.call(this, Math.max(when, recorder.currentTime))
   }
 
   const settle = () => new Promise(resolve => {
@@ -41,6 +47,7 @@ function fitRecorder(chimes, rate, seconds, { tickMs = 1 } = {}) {
   window.runUntil = async (seconds, frameMs = 23) => {
     while (now < seconds * 1000) {
       now = Math.min(now + frameMs, seconds * 1000)
+      lateness = busyMs * (nextId * 0.618 % 1)
       const due = frames
       frames = new Map()
       for (const callback of due.values()) callback(now)
@@ -118,19 +125,29 @@ async function eachBellIsAudibleAndInTune(visit) {
   }
 }
 
+// The ticks are those of buffers of 128, 480 and 960 samples.
 async function aTuneKeepsItsRhythm(visit) {
-  const notes = ["c", "d", "rest", "e", "f", "g", "rest", "rest", "a"]
-  const inTab = await visit(fitRecorder, [{ id: 0, name: "Tune", notes }], rate, 5, { tickMs: 10 })
-  const times = onsets(await inTab(async () => {
-    await press("Ring it")
-    await runUntil(5)
-    return recording()
-  }))
-
-  const beats = times.map(time => time - times[0])
+  const chimes = [{ id: 0, name: "Tune", notes: ["c", "d", "rest", "e", "f", "g", "rest", "rest", "a"] }]
   const expected = [0, 1, 3, 4, 5, 8].map(step => step * 340)
-  const isEven = beats.length === 6 && beats.every((beat, i) => Math.abs(beat - expected[i]) <= 2)
-  assert.ok(isEven, `the bells come at ${beats} ms`)
+  for (const tickMs of [128 / 48, 10, 20]) {
+    for (const [frameMs, busyMs] of [[23, 0], [16.7, 5], [6.9, 3]]) {
+      const inTab = await visit(fitRecorder, chimes, rate, 3.6, { tickMs, busyMs })
+      const times = onsets(await inTab(async frameMs => {
+        await press("Ring it")
+        await runUntil(3.6, frameMs)
+        return recording()
+      }, frameMs))
+
+      const device = `with ticks of ${tickMs} ms and frames of ${frameMs} ms`
+      const beats = times.map(time => time - times[0])
+      const isEven = beats.length === 6 && beats.every((beat, i) => Math.abs(beat - expected[i]) <= 2)
+      assert.ok(isEven, `${device}, the bells come at ${beats} ms`)
+
+      // The first hammer falls 620 ms after the first frame.
+      const lag = times[0] - 620 - frameMs
+      assert.ok(lag >= 0 && lag <= 80, `${device}, the sound is ${lag} ms behind the hammer`)
+    }
+  }
 }
 
 // Ten chimes each strike one bell sixteen times, at top speed. The strokes of one bell add up in
