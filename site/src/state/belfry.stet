@@ -6,19 +6,27 @@ import ../rules/notes { Note }
 pub port Belfry {
   // A browser only allows sound to begin during a click or a key press, so call this from one.
   wake()
-  ring(bell: Note, delay_ms: F64)
+
+  // The delay counts from the time of a frame. With no frame, the bell rings at once.
+  ring(bell: Note, frame_ms: F64?, delay_ms: F64)
 }
+
+// A reading of the audio clock can be this far out, since it only moves a buffer at a time.
+const margin_ms = 25.0
 
 data Speaker { context: AudioContext, tone: AudioBuffer, input: GainNode }
 
 var speaker: Speaker? = none
+
+// What turns a frame's time into the audio clock's. Keeping it from bell to bell keeps them even.
+var offset_ms: F64? = none
 
 pub data WebAudio {}
 
 pub WebAudio is Belfry {
   fn wake(self) { start() }
 
-  fn ring(self, bell: Note, delay_ms: F64) { play(bell, delay_ms) }
+  fn ring(self, bell: Note, frame_ms: F64?, delay_ms: F64) { play(bell, frame_ms, delay_ms) }
 }
 
 fn connect() -> Speaker {
@@ -41,6 +49,7 @@ fn connect() -> Speaker {
 action start() {
   overlap if running
 
+  @offset_ms = none
   if @speaker is none and window.supports("AudioContext") { @speaker = connect() }
 
   // If the browser refuses, the page goes on in silence, and tries again at the next press.
@@ -49,10 +58,22 @@ action start() {
   }
 }
 
-fn play(bell: Note, delay_ms: F64) {
+fn play(bell: Note, frame_ms: F64?, delay_ms: F64) {
   Speaker { context, tone, input } = @speaker else return
+  now_ms = context.current_time * 1000.0
+  start_ms = if frame_ms is some(frame) { audio_time(frame, delay_ms, now_ms) } else { now_ms }
   source =
     AudioBufferSourceNode(context, buffer: tone, playback_rate: bell_tone.playback_rate(bell))
   source.connect(input)
-  source.start(context.current_time + delay_ms / 1000.0)
+  source.start(start_ms / 1000.0)
+}
+
+// The two clocks drift, so the offset gives way if a bell would be in the past, or would trail far
+// behind its hammer.
+fn audio_time(frame_ms: F64, delay_ms: F64, now_ms: F64) -> F64 {
+  reading = now_ms - frame_ms
+  offset =
+    (@offset_ms else (reading + margin_ms)).clamp(reading - delay_ms, reading + 2.0 * margin_ms)
+  @offset_ms = offset
+  frame_ms + offset + delay_ms
 }

@@ -115,15 +115,15 @@ pub fn try_out(suggestion: Suggestion) {
 // Sounds a bell straight away, without the barrel.
 pub fn tap(bell: Note) {
   Belfry.wake()
-  ring(bell, 0.0)
+  ring(bell, none, 0.0)
 }
 
 pub fn set_speed(chosen: Speed) { @speed = chosen }
 
 pub fn toggle_mute() { @is_muted = not @is_muted }
 
-fn ring(bell: Note, delay_ms: F64) {
-  if not @is_muted { Belfry.ring(bell, delay_ms) }
+fn ring(bell: Note, frame_ms: F64?, delay_ms: F64) {
+  if not @is_muted { Belfry.ring(bell, frame_ms, delay_ms) }
 }
 
 fn begin_day() {
@@ -160,19 +160,19 @@ task perform {
   var last_frame = await Window.next_frame()
   loop {
     now = await Window.next_frame()
-    advance(min(now - last_frame, longest_frame_ms))
+    advance(now, min(now - last_frame, longest_frame_ms))
     last_frame = now
   }
 }
 
-fn advance(real_ms: F64) {
+fn advance(frame_ms: F64, real_ms: F64) {
   current = @run else return
 
   // A chime that's asked for by itself is always heard at its proper pace.
   rate = if current.kind == :day { F64(@speed.times) } else { 1.0 }
   until = @elapsed + real_ms * rate
   for strike in current.show.strikes_between(@elapsed, until) {
-    ring(strike.bell, max(sound_lag_ms - (until - F64(strike.time)) / rate, 0.0))
+    ring(strike.bell, frame_ms, max(sound_lag_ms - (until - F64(strike.time)) / rate, 0.0))
   }
 
   @elapsed = until

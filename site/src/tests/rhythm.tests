@@ -1,4 +1,5 @@
-// When the bells are heard, which is when the page asks for each one plus the delay that it gives.
+// When the bells are due, which is when the page asks for each one plus the delay that it gives.
+// test/loudspeaker.mjs follows them from there.
 import test_tabs { BrowserTab, open_tab, wait }
 import ../rules/notes { Note }
 import ../state/belfry { Belfry }
@@ -8,7 +9,7 @@ shared type Stopwatch { times: List<F64> = [] }
 
 Stopwatch is Belfry {
   fn wake(self) {}
-  fn ring(edit self, _bell: Note, delay_ms: F64) { @times.push(now() + delay_ms) }
+  fn ring(edit self, _bell: Note, _frame_ms: F64?, delay_ms: F64) { @times.push(now() + delay_ms) }
 }
 
 with test_tabs, Belfry = Stopwatch {}
