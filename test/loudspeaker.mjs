@@ -57,9 +57,14 @@ function fitRecorder(chimes, rate, seconds, { tickMs = 1, busyMs = 0 } = {}) {
 
   window.recording = async () => {
     if (!recorder?.isResumed) throw new Error("the loudspeaker was never woken")
-    return Array.from((await recorder.startRendering()).getChannelData(0))
+    const samples = (await recorder.startRendering()).getChannelData(0)
+    const reader = new FileReader()
+    await new Promise(resolve => (reader.onload = resolve, reader.readAsDataURL(new Blob([samples]))))
+    return reader.result.split(",")[1]
   }
 }
+
+const decoded = text => new Float32Array(new Uint8Array(Buffer.from(text, "base64")).buffer)
 
 const part = (sound, from, to) => sound.slice(Math.round(from * rate), Math.round(to * rate))
 const peak = sound => sound.reduce((most, sample) => Math.max(most, Math.abs(sample)), 0)
@@ -107,14 +112,14 @@ function onsets(sound) {
 async function eachBellIsAudibleAndInTune(visit) {
   const pitches = { C: 523, D: 587, E: 659, F: 698, G: 784, A: 880, B: 988, "C'": 1047 }
   const inTab = await visit(fitRecorder, [{ id: 0, name: "Scale", notes: [] }], rate, 25)
-  const sound = await inTab(async bells => {
+  const sound = decoded(await inTab(async bells => {
     for (const [i, bell] of bells.entries()) {
       await runUntil(1 + 3 * i, 1000)
       await press(`${bell} at note 1`)
     }
 
     return recording()
-  }, Object.keys(pitches))
+  }, Object.keys(pitches)))
 
   assert.equal(peak(part(sound, 0, 1)), 0, "it's silent until a bell is struck")
   for (const [i, [bell, expected]] of Object.entries(pitches).entries()) {
@@ -132,11 +137,11 @@ async function aTuneKeepsItsRhythm(visit) {
   for (const tickMs of [128 / 48, 10, 20]) {
     for (const [frameMs, busyMs] of [[23, 0], [16.7, 5], [6.9, 3]]) {
       const inTab = await visit(fitRecorder, chimes, rate, 3.6, { tickMs, busyMs })
-      const times = onsets(await inTab(async frameMs => {
+      const times = onsets(decoded(await inTab(async frameMs => {
         await press("Ring it")
         await runUntil(3.6, frameMs)
         return recording()
-      }, frameMs))
+      }, frameMs)))
 
       const device = `with ticks of ${tickMs} ms and frames of ${frameMs} ms`
       const beats = times.map(time => time - times[0])
@@ -160,12 +165,12 @@ async function theBusiestDayDoesNotClip(visit) {
     ))
 
     const inTab = await visit(fitRecorder, chimes, rate, 25)
-    const sound = await inTab(async frameMs => {
+    const sound = decoded(await inTab(async frameMs => {
       await press("4×")
       await press("Play the day")
       await runUntil(25, frameMs)
       return recording()
-    }, frameMs)
+    }, frameMs))
 
     assert.ok(peak(part(sound, 20, 25)) > 0.15, "the hurried chimes can be heard")
     assert.ok(peak(sound) < 1, `${bells} adds up to ${peak(sound)} of full scale`)
