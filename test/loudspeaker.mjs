@@ -12,6 +12,7 @@ const rate = 48_000
 function fitRecorder(chimes, rate, seconds, { tickMs = 1, busyMs = 0 } = {}) {
   localStorage.setItem("chimes", JSON.stringify({ chimes }))
   let now = 0, lateness = 0, frames = new Map(), nextId = 1, recorder
+  let outage = null, missedMs = 0
   window.requestAnimationFrame = callback => (frames.set(nextId, callback), nextId++)
   window.cancelAnimationFrame = id => frames.delete(id)
 
@@ -21,13 +22,29 @@ function fitRecorder(chimes, rate, seconds, { tickMs = 1, busyMs = 0 } = {}) {
       super(1, rate * seconds, rate)
       recorder = this
     }
-    get currentTime() { return Math.floor((now + lateness) / tickMs) * tickMs / 1000 }
-    async resume() { this.isResumed = true }
+    get currentTime() { return Math.floor((now + lateness - missedMs) / tickMs) * tickMs / 1000 }
+    get state() { return outage?.state ?? (this.isResumed ? "running" : "suspended") }
+    async resume() {
+      await outage?.promise
+      await settle()
+      this.isResumed = true
+    }
+  }
+
+  // The browser holds the sound back, as it does for a phone call, and its clock stands still.
+  window.holdSound = state => { outage = { state, ...Promise.withResolvers() } }
+  window.releaseSound = async () => {
+    outage.resolve()
+    outage = null
+    await runUntil(now / 1000 + 0.001)
+    await settle()
   }
 
   // A real device can't start a sound in the past, as a recording could.
   const start = AudioBufferSourceNode.prototype.start
+  window.struck = []
   AudioBufferSourceNode.prototype.start = function (when = 0) {
+    struck.push("C.D.EF.G.A.B"[Math.round(12 * Math.log2(this.playbackRate.value)) % 12])
     start.call(this, Math.max(when, recorder.currentTime))
   }
 
@@ -46,7 +63,9 @@ function fitRecorder(chimes, rate, seconds, { tickMs = 1, busyMs = 0 } = {}) {
 
   window.runUntil = async (seconds, frameMs = 23) => {
     while (now < seconds * 1000) {
-      now = Math.min(now + frameMs, seconds * 1000)
+      const next = Math.min(now + frameMs, seconds * 1000)
+      if (outage) missedMs += next - now
+      now = next
       lateness = busyMs * (nextId * 0.618 % 1)
       const due = frames
       frames = new Map()
@@ -155,6 +174,25 @@ async function aTuneKeepsItsRhythm(visit) {
   }
 }
 
+// Its bells are struck about 0.64, 0.98, 1.32, 1.66, 2.0, 2.34 and 2.68 seconds after the press.
+const scaleChime = [{ id: 0, name: "Scale", notes: ["c", "d", "e", "f", "g", "a", "b"] }]
+
+// A bell that's started while the sound is held back would wait, and all would crash down at once.
+async function missedBellsDoNotPileUp(visit) {
+  const inTab = await visit(fitRecorder, scaleChime, rate, 3)
+  const heard = await inTab(async () => {
+    await press("Ring it")
+    await runUntil(1.15)
+    holdSound("suspended")
+    await runUntil(2.5)
+    await releaseSound()
+    await runUntil(3)
+    return struck.join(" ")
+  })
+
+  assert.equal(heard, "C D B")
+}
+
 // Ten chimes each strike one bell sixteen times, at top speed. The strokes of one bell add up in
 // phase, and slow frames make several fall together.
 async function theBusiestDayDoesNotClip(visit) {
@@ -178,7 +216,12 @@ async function theBusiestDayDoesNotClip(visit) {
 }
 
 // Each check has a profile of its own, where no saved change hides the chimes that it's given.
-for (const check of [eachBellIsAudibleAndInTune, aTuneKeepsItsRhythm, theBusiestDayDoesNotClip]) {
+for (const check of [
+  eachBellIsAudibleAndInTune,
+  aTuneKeepsItsRhythm,
+  missedBellsDoNotPileUp,
+  theBusiestDayDoesNotClip,
+]) {
   await withSite(process.env.SITE, check)
   console.log(`ok: ${check.name}`)
 }
