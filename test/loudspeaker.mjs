@@ -174,23 +174,39 @@ async function aTuneKeepsItsRhythm(visit) {
   }
 }
 
-// Its bells are struck about 0.64, 0.98, 1.32, 1.66, 2.0, 2.34 and 2.68 seconds after the press.
-const scaleChime = [{ id: 0, name: "Scale", notes: ["c", "d", "e", "f", "g", "a", "b"] }]
-
 // A bell that's started while the sound is held back would wait, and all would crash down at once.
+// So a tune leaves out the bells that it missed, and of the presses on the grid only the last rings.
 async function missedBellsDoNotPileUp(visit) {
-  const inTab = await visit(fitRecorder, scaleChime, rate, 3)
+  const chimes = [{ id: 0, name: "Scale", notes: ["c", "d", "e", "f", "g", "a", "b"] }]
+  const strikeTime = i => 0.643 + 0.34 * i
+  for (const state of ["suspended", "interrupted"]) {
+    for (const [from, to] of [[0, 1.5], [1.15, 2.5], [0.8, 1.15], [1.85, 3]]) {
+      const inTab = await visit(fitRecorder, chimes, rate, 3)
+      const heard = await inTab(async (state, from, to) => {
+        if (from === 0) holdSound(state)
+        await press("Ring it")
+        await runUntil(from)
+        if (from > 0) holdSound(state)
+        await runUntil(to)
+        await releaseSound()
+        await runUntil(3)
+        return struck
+      }, state, from, to)
+
+      const expected = [..."CDEFGAB"].filter((_, i) => strikeTime(i) < from || strikeTime(i) > to)
+      assert.deepEqual(heard, expected, `${state} from ${from} to ${to} s, it rings ${heard}`)
+    }
+  }
+
+  const inTab = await visit(fitRecorder, chimes, rate, 3)
   const heard = await inTab(async () => {
-    await press("Ring it")
-    await runUntil(1.15)
-    holdSound("suspended")
-    await runUntil(2.5)
+    holdSound("interrupted")
+    for (const bell of "EFG") await press(`${bell} at note 1`)
     await releaseSound()
-    await runUntil(3)
-    return struck.join(" ")
+    return struck
   })
 
-  assert.equal(heard, "C D B")
+  assert.deepEqual(heard, ["G"])
 }
 
 // Ten chimes each strike one bell sixteen times, at top speed. The strokes of one bell add up in
