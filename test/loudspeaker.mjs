@@ -26,7 +26,6 @@ function fitRecorder(chimes, rate, seconds, { tickMs = 1, busyMs = 0 } = {}) {
     get state() { return outage?.state ?? (this.isResumed ? "running" : "suspended") }
     async resume() {
       await outage?.promise
-      await settle()
       this.isResumed = true
     }
   }
@@ -78,7 +77,8 @@ function fitRecorder(chimes, rate, seconds, { tickMs = 1, busyMs = 0 } = {}) {
     if (!recorder?.isResumed) throw new Error("the loudspeaker was never woken")
     const samples = (await recorder.startRendering()).getChannelData(0)
     const reader = new FileReader()
-    await new Promise(resolve => (reader.onload = resolve, reader.readAsDataURL(new Blob([samples]))))
+    reader.readAsDataURL(new Blob([samples]))
+    await new Promise(resolve => (reader.onload = resolve))
     return reader.result.split(",")[1]
   }
 }
@@ -151,7 +151,8 @@ async function eachBellIsAudibleAndInTune(visit) {
 
 // The ticks are those of buffers of 128, 480 and 960 samples.
 async function aTuneKeepsItsRhythm(visit) {
-  const chimes = [{ id: 0, name: "Tune", notes: ["c", "d", "rest", "e", "f", "g", "rest", "rest", "a"] }]
+  const notes = ["c", "d", "rest", "e", "f", "g", "rest", "rest", "a"]
+  const chimes = [{ id: 0, name: "Tune", notes }]
   const expected = [0, 1, 3, 4, 5, 8].map(step => step * 340)
   for (const tickMs of [128 / 48, 10, 20]) {
     for (const [frameMs, busyMs] of [[23, 0], [16.7, 5], [6.9, 3]]) {
@@ -164,8 +165,8 @@ async function aTuneKeepsItsRhythm(visit) {
 
       const device = `with ticks of ${tickMs} ms and frames of ${frameMs} ms`
       const beats = times.map(time => time - times[0])
-      const isEven = beats.length === 6 && beats.every((beat, i) => Math.abs(beat - expected[i]) <= 2)
-      assert.ok(isEven, `${device}, the bells come at ${beats} ms`)
+      const isEven = beats.every((beat, i) => Math.abs(beat - expected[i]) <= 2)
+      assert.ok(beats.length === 6 && isEven, `${device}, the bells come at ${beats} ms`)
 
       // The first hammer falls 620 ms after the first frame.
       const lag = times[0] - 620 - frameMs
@@ -175,7 +176,7 @@ async function aTuneKeepsItsRhythm(visit) {
 }
 
 // A bell that's started while the sound is held back would wait, and all would crash down at once.
-// So a tune leaves out the bells that it missed, and of the presses on the grid only the last rings.
+// So a tune leaves out the bells that it missed, and only the last press on the grid rings.
 async function missedBellsDoNotPileUp(visit) {
   const chimes = [{ id: 0, name: "Scale", notes: ["c", "d", "e", "f", "g", "a", "b"] }]
   const strikeTime = i => 0.643 + 0.34 * i

@@ -58,10 +58,32 @@ action start() {
   }
 }
 
+// While the browser holds the sound back, the audio clock stands still. Bells that were started
+// then would all crash down at once, so a performance's are left out, and only the last press
+// waits.
 fn play(bell: Note, frame_ms: F64?, delay_ms: F64) {
+  context = @speaker?.context else return
+  frame = frame_ms else return strike_once_awake(bell)
+  if context.state == :running {
+    strike(bell, audio_time(frame, delay_ms, context.current_time * 1000.0))
+  } else {
+    @offset_ms = none
+  }
+}
+
+action strike_once_awake(bell: Note) {
+  restart if running
+
+  context = @speaker?.context else return
+  if context.state != :running {
+    await context.resume() catch _ { return }
+  }
+
+  strike(bell, context.current_time * 1000.0)
+}
+
+fn strike(bell: Note, start_ms: F64) {
   Speaker { context, tone, input } = @speaker else return
-  now_ms = context.current_time * 1000.0
-  start_ms = if frame_ms is some(frame) { audio_time(frame, delay_ms, now_ms) } else { now_ms }
   source =
     AudioBufferSourceNode(context, buffer: tone, playback_rate: bell_tone.playback_rate(bell))
   source.connect(input)
