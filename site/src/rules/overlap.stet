@@ -31,7 +31,13 @@ pub fn find_inside(part: [Note], whole: [Note]) -> Size? {
   none
 }
 
-pub fn is_inside(part: [Note], whole: [Note]) -> Bool { find_inside(part, whole) is not none }
+pub fn is_inside(part: [Note], whole: [Note]) -> Bool {
+  claim result == any at in 0..=whole.size - part.size {
+    every i, note in part { whole[at + i] == note }
+  }
+
+  find_inside(part, whole) is not none
+}
 
 // Whether `next` can start `steps` after `first` does, and carry on from the rest of it.
 pub fn can_follow(first: [Note], next: [Note], steps: Size) -> Bool {

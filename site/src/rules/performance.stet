@@ -5,7 +5,7 @@
 // then plays from it. What rings is read off the barrel's pins, and not from the written tune.
 part proofs/performance
 
-import ./barrel { Barrel }
+import ./barrel { Barrel, plays }
 import ./day { Cue, Minute }
 import ./notes { Note, Tune }
 import ./score { Chimes, Identity, Score, minutes_a_day }
@@ -75,6 +75,7 @@ pub type Performance {
   // The bells are struck one at a time, after the beginning and before the end.
   claim are_between(@strikes, 0, @length)
   claim are_acts(@acts, @chimes, @barrel, @length)
+  claim every i, chime in @chimes { plays(@barrel.pins, @barrel.starts[i], chime.notes) }
   claim every act in @acts { is_struck(act, @strikes) }
   claim day.are_in_order(@acts.map(act => act.cue))
   claim every act in @acts { @from.minute <= act.cue.minute }
