@@ -15,12 +15,6 @@ pub data Cue { minute: Minute, index: Size }
 
 pub fn time_at(minute: Minute) -> TimeOfDay { (minute + dawn) % minutes_a_day }
 
-pub fn minute_of(time: TimeOfDay) -> Minute {
-  claim result < minutes_a_day and time_at(result) == time
-
-  (time - dawn).floor_mod(minutes_a_day)
-}
-
 fn is_due(chime: Chime, time: TimeOfDay) -> Bool {
   if chime.notes.is_empty() { return false }
   past = chime.repeat.past else return time == chime.time
