@@ -12,6 +12,19 @@ It's written in Stet, whose pages are experimental. It has only been tried in Ch
     stet prove          # proves the claims
     stet release        # writes the site to site/dist, to be served at the top of a site
 
+## Questions for the owner
+
+- **May a suggestion make two chimes the same?** Today it may, since that often saves the most. For
+  `C D E G` and `C D E A`, each card turns one into the other, and lunch would sound like the swans.
+  Such edits could be left out, as those that silence a chime are.
+- **Should a rest at either end of a tune take room?** Today it does, because the tune is reproduced
+  exactly. A chime of nothing but rests also gets its steps and its turn, in silence.
+- **Should Undo outlast the tab?** Today a removed chime, or a clock that you agreed to replace, is
+  gone for good after a reload or a change in another tab. The history could be saved too.
+- **Should the keyboard reach every minute?** The slider moves by five, so only a press on its mark
+  sets the clock to a chime at 12:23. Steps of one would make the arrow keys five times slower.
+- **Should Mute cut a bell off?** Today one that has been struck dies away, for up to three seconds.
+
 ## Using it
 
 - **Play the day** runs from dawn to dawn. Drag the slider, or press a mark above it, to skip about.
@@ -60,13 +73,16 @@ tested:
 - That the page shows those answers: the ring, the chart, the totals, the counts of shared notes and
   the suggestions' cards, which are withdrawn as soon as a tune changes.
 - That the player follows the plan, and keeps its place through a pause, a change or a chime that's
-  rung alone.
+  rung alone. The proofs take two chimes to be the same if they have the same id and origin. That
+  the page gives each new chime a fresh origin is only tested.
 - That the clock shows a chime's time as it rings, and that each hammer falls as its own pin passes.
-- The rhythm that's heard, which is even to a millisecond at each speed, at 40 frames a second or
-  more. On a slower screen a bell can be late by less than a frame.
+- The rhythm that's asked of the loudspeaker, which is even to a millisecond at each speed, at 40
+  frames a second or more. On a slower screen a bell can be late by less than a frame, which is
+  about 3 ms at 30 frames a second.
 - What reaches the loudspeaker. test/loudspeaker.mjs records the built site's sound in Chromium, on a
-  simulated clock. It checks that each bell is audible and within 0.5% of its pitch, that a tune
-  keeps its rhythm, and that three very busy days don't clip.
+  simulated clock. It checks that each bell is audible and within 0.5% of its pitch, and that three
+  very busy days don't clip. With audio buffers of up to 20 ms, a tune has to keep its rhythm to
+  2 ms, and start within 80 ms of its first hammer.
 - Reading typed notes, saving, Undo and links. test/crash.mjs kills Chromium a few seconds after a
   change, and finds the change when it's reopened.
 
@@ -87,9 +103,12 @@ No test judges whether the bells sound good, or uses a real sound device.
   the castle's day takes under two minutes. After a change or a skip, each has its slow ringing
   again. Chimes that are due together ring in the list's order.
 - A day that's stopped, by a change or to hear one chime, goes on from where it was. A chime that was
-  cut short starts over, and one whose last bell was struck is left alone, however it's then edited.
-  A new chime, or one of another clock, isn't taken for it. Setting the clock rings all that's due
-  from that minute on.
+  cut short starts over, and one whose last bell was struck isn't rung again in that minute,
+  however it's edited. A new chime, or one of another clock, isn't taken for it, though those from
+  before chimes had an origin go by their ids alone. Setting the clock rings all that's due from
+  that minute on.
+- While the browser holds the sound back, as for a phone call, the day goes on in silence, and the
+  bells that it misses aren't made up.
 - Between chimes the hammers' tips swing clear, and the barrel winds on to the next start mark.
 
 ## How it works
