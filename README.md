@@ -12,19 +12,6 @@ It's written in Stet, whose pages are experimental. It has only been tried in Ch
     stet prove          # proves the claims
     stet release        # writes the site to site/dist, to be served at the top of a site
 
-## Questions for the owner
-
-- **May a suggestion make two chimes the same?** Today it may, since that often saves the most. For
-  `C D E G` and `C D E A`, each card turns one into the other, and lunch would sound like the swans.
-  Such edits could be left out, as those that silence a chime are.
-- **Should a rest at either end of a tune take room?** Today it does, because the tune is reproduced
-  exactly. A chime of nothing but rests also gets its steps and its turn, in silence.
-- **Should Undo outlast the tab?** Today a removed chime, or a clock that you agreed to replace, is
-  gone for good after a reload or a change in another tab. The history could be saved too.
-- **Should the keyboard reach every minute?** The slider moves by five, so only a press on its mark
-  sets the clock to a chime at 12:23. Steps of one would make the arrow keys five times slower.
-- **Should Mute cut a bell off?** Today one that has been struck dies away, for up to three seconds.
-
 ## Using it
 
 - **Play the day** runs from dawn to dawn. Drag the slider, or press a mark above it, to skip about.
@@ -32,9 +19,25 @@ It's written in Stet, whose pages are experimental. It has only been tried in Ch
   sixteen notes on eight bells, and rings once a day or at one of the quarters of each hour.
 - **Read the barrel** end on, or unrolled at the foot of the page. A chime's number is its start mark.
 - **Shrink it** with a suggestion, which you can hear before you apply it.
-- Your chimes are saved in the browser, and **Copy link** shares them. Undo lasts until you reload,
-  or until another tab changes the chimes, and goes back 200 steps. A link or an example asks before
-  it replaces chimes of your own.
+- Your chimes are saved in the browser, and **Copy link** shares them. Undo goes back 200 steps. A
+  link or an example asks before it replaces chimes of your own.
+
+## The owner's rules
+
+- **No suggestion leaves its chime sounding the same as another.** Two tunes sound the same if
+  they're equal once the rests at their beginnings and ends are left off. A rest between bells
+  counts. An edit may put one tune inside a different one. You may write the same tune twice by
+  hand, and the second takes no room.
+- **Rests at a tune's ends take room,** and so does a chime of only rests, since a tune is
+  reproduced exactly.
+- **Undo lasts until a reload,** or until another tab changes the chimes.
+- **Each once-a-day chime's mark shows its number and can be pressed,** however close the times are,
+  on a phone too. Tab reaches these marks in the order that they ring. Each is announced by its
+  chime's name and time, and Enter or Space presses it. The slider moves by five minutes, and the
+  hourly marks take no Tab stops.
+- **Mute ends all sound within a tenth of a second,** including a bell that was about to be struck.
+  The day and the hammers go on. After unmuting you hear only the bells that are struck from then
+  on, at their usual loudness.
 
 ## The rules that it keeps
 
