@@ -1,5 +1,6 @@
 import test_tabs { BrowserTab, css, open_tab, wait }
 import ../state/belfry { Belfry }
+import ./clocks { daily_chimes, open_clock }
 import ./listener { Listener }
 
 with test_tabs, Belfry = Listener {}
@@ -77,4 +78,25 @@ test "old savings aren't shown while new ones are being found" {
   expect tab.count(css(".saving")) == 0
   wait(1s)
   expect tab.count(css(".saving")) == 4
+}
+
+// Each card's chime, saving and edit.
+fn cards(tab: BrowserTab) -> List<Text> {
+  tab.texts(css(".suggestions :is(strong, .saving, .advice)"))
+    .chunks(3)
+    .map(card => card.join(": "))
+}
+
+test "lunch isn't made to sound like the swans" {
+  tab = open_clock(daily_chimes([("12:00", "C D E G"), ("15:00", "C D E A")]))
+  wait(1s)
+  expect barrel_size(tab) == 8
+  expect cards(tab) == [
+    "Chime 1: Saves 4 steps: Drop note 4, which is G",
+    "Chime 2: Saves 4 steps: Drop note 4, which is A",
+  ]
+
+  tab.click("Apply to Chime 1")
+  wait(1s)
+  expect cards(tab) == ["Chime 2: Saves 1 step: Change note 4 from A to C"]
 }
