@@ -1,6 +1,6 @@
 // Single-note edits, and the search for those that save the most room.
 import ./barrel { Tunes, steps_needed }
-import ./notes { Note, Tune, max_notes }
+import ./notes { Note, Tune, max_notes, sounding }
 
 pub type Edit = change(at: Size, note: Note) | remove(at: Size) | insert(at: Size, note: Note)
 
@@ -48,6 +48,12 @@ pub spec fn has_a_bell(tune: [Note]) -> Bool {
   any note in tune { note.semitones is not none }
 }
 
+// Whether a tune may be edited into this. It has to ring, and to sound unlike all the others.
+pub spec fn is_allowed(tunes: Tunes, index: Size, edited: Tune) -> Bool {
+  has_a_bell(edited)
+    and every i, other in tunes { i == index or sounding(other) != sounding(edited) }
+}
+
 pub fn replaced(tunes: Tunes, index: Size, tune: Tune) -> Tunes {
   require index < tunes.size
   claim result == tunes[..index] + [tune] + tunes[index + 1..]
@@ -63,11 +69,11 @@ pub spec fn steps_saved(tunes: Tunes, index: Size, edited: Tune) -> Int {
   steps_needed(tunes) - steps_needed(replaced(tunes, index, edited))
 }
 
-// Whether the suggestion is one edit away from its tune, still rings, and saves just what it says.
+// Whether the suggestion is one edit away from its tune, is allowed, and saves just what it says.
 pub spec fn is_honest(suggestion: Suggestion, tunes: Tunes) -> Bool {
   suggestion.index < tunes.size
     and apply(suggestion.change, tunes[suggestion.index]) == suggestion.edited
-    and has_a_bell(suggestion.edited)
+    and is_allowed(tunes, suggestion.index, suggestion.edited)
     and suggestion.saves > 0
     and suggestion.saves == steps_saved(tunes, suggestion.index, suggestion.edited)
 }
@@ -76,7 +82,7 @@ pub spec fn is_honest(suggestion: Suggestion, tunes: Tunes) -> Bool {
 pub spec fn saves_at_most(tunes: Tunes, index: Size, change: Edit, limit: Int) -> Bool {
   require index < tunes.size
 
-  if apply(change, tunes[index]) is some(edited) and has_a_bell(edited) {
+  if apply(change, tunes[index]) is some(edited) and is_allowed(tunes, index, edited) {
     steps_saved(tunes, index, edited) <= limit
   }
 }
@@ -158,6 +164,13 @@ pub fn suggest(tunes: Tunes) -> List<Suggestion> {
   claim every suggestion in result { is_honest(suggestion, tunes) }
   claim every suggestion in result { best_edit(tunes, suggestion.index) == suggestion }
   claim every i in 1..result.size { result[i - 1].saves >= result[i].saves }
+
+  // No suggestion leaves its chime sounding the same as another.
+  claim every suggestion in result {
+    every i, other in tunes {
+      if sounding(other) == sounding(suggestion.edited) { i == suggestion.index }
+    }
+  }
 
   // Equal savings go by the list, so no tune comes twice.
   claim every i in 1..result.size {

@@ -56,3 +56,28 @@ test "making a suggested edit saves what it said" (few: FewTunes) {
     expect Barrel(tunes).size() - Barrel(after).size() == found.saves
   }
 }
+
+// With so few kinds of note, tunes are often one edit apart, or differ only by their rests.
+type Few = Note where it is :rest | :c | :d
+type PlainTune = List<Few> where it.size <= 4
+type PlainTunes = List<PlainTune> where it.size <= 4
+
+fn as_heard(notes: [Note]) -> Text { spell(notes).replace("-", " ").trim() }
+
+test "each tune saves the most that it can while it rings and sounds like no other" (
+  few: PlainTunes,
+) {
+  tunes: Tunes = few.map(notes => tune(spell(notes.map(note => note))))
+  for index, notes in tunes {
+    var taken = tunes.map(other => as_heard(other))
+    taken[index] = ""
+    allowed = all_edits(notes.size)
+      .filter_map(change => apply(change, notes))
+      .filter(edited => not taken.has(as_heard(edited)))
+    savings =
+      allowed.map(edited => Barrel(tunes).size() - Barrel(replaced(tunes, index, edited)).size())
+    found = best_edit(tunes, index)
+    expect found?.saves == savings.filter(saves => saves > 0).max()
+    if found is some(best) { expect allowed.has(best.edited) }
+  }
+}

@@ -21,6 +21,20 @@ pub const bells: List<Note> = Note.all.filter(note => note != :rest)
 
 pub type Tune = List<Note> where it.size <= max_notes
 
+// The tune without the rests at its beginning and its end. Two tunes sound the same if these are
+// equal.
+pub fn sounding(notes: [Note]) -> [Note] {
+  claim result.first() != :rest and result.last() != :rest
+  claim any from in 0..=notes.size - result.size {
+    result == notes[from..from + result.size]
+      and every i, note in notes { note == :rest or from <= i < from + result.size }
+  }
+
+  first = notes.find_where(note => note != :rest) else return []
+  last = notes.find_last_where(note => note != :rest) else panic("it has a bell")
+  notes[first..last + 1]
+}
+
 pub type Misspelling = not_a_bell(Char) | too_long(Int)
 
 pub fn Misspelling.message(self) -> Text {

@@ -13,3 +13,7 @@ expect toggled(tune("C D E"), 1, :g) == tune("C G E")
 expect toggled(tune("C D E"), 1, :d) == tune("C - E")
 expect toggled(tune("C"), 3, :g) == tune("C - - G")
 expect toggled(tune("C - E"), 2, :e) == tune("C")
+
+expect sounding(tune("- - C - D -")) == tune("C - D")
+expect sounding(tune("C")) == tune("C")
+expect sounding(tune("- -")).is_empty()
