@@ -49,9 +49,11 @@ The barrel and the suggestions (barrel.stet, edits.stet):
 - No barrel with fewer steps could play all the tunes, however it was pinned.
 - A tune that's contained in another takes no extra room, wherever it's listed.
 - Every suggestion is one note away from its tune, and saves exactly the steps that it claims.
-- No other edit to that tune saves more, or saves as much and is less noticeable. A tune goes without
-  a suggestion only if no edit saves anything. That leaves out edits which would silence it or take
-  it past sixteen notes. The largest savings come first, and equal ones go by the list.
+- No suggestion silences its chime, leaves it sounding the same as another, or takes it past sixteen
+  notes. Any other edit is allowed.
+- No allowed edit to that tune saves more, or saves as much and is less noticeable. A tune goes
+  without a suggestion only if no allowed edit saves anything. The largest savings come first, and
+  equal ones go by the list.
 
 The plan of a performance (day.stet, performance.stet):
 

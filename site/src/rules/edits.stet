@@ -129,8 +129,8 @@ fn disturbance(change: Edit, tune: Tune) -> Int {
   }
 }
 
-// The edit to one tune that saves the most steps, if any saves some without silencing it. Each
-// edit is judged by pinning the whole barrel again, and a tie goes to the one least noticed.
+// The allowed edit to one tune that saves the most steps, if any saves some. Each edit is judged by
+// pinning the whole barrel again, and a tie goes to the one least noticed.
 pub fn best_edit(tunes: Tunes, index: Size) -> Suggestion? {
   require index < tunes.size
   claim if result is some(best) { best.index == index and is_honest(best, tunes) }
@@ -147,10 +147,12 @@ pub fn best_edit(tunes: Tunes, index: Size) -> Suggestion? {
 
   tune = tunes[index]
   size = steps_needed(tunes)
+  others = tunes[..index] + tunes[index + 1..]
   var best: Suggestion? = none
   for change in all_edits(tune.size).sorted_by(change => disturbance(change, tune)) {
     edited = apply(change, tune) else continue
     if edited.all(note => note == :rest) { continue }
+    if others.any(other => sounding(other) == sounding(edited)) { continue }
     saves = size - steps_needed(replaced(tunes, index, edited))
     if saves > (best?.saves else 0) { best = Suggestion { index, change, edited, saves } }
   }

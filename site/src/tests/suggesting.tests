@@ -5,6 +5,9 @@ import ./listener { Listener }
 
 with test_tabs, Belfry = Listener {}
 
+const no_cards = "No single-note edit makes this barrel smaller, short of silencing a chime, "
+  + "leaving it sounding the same as another, or taking it past 16 notes."
+
 fn barrel_size(tab: BrowserTab) -> Int {
   tab.texts(css(".ring .size"))[0].to_int() else panic("the size is a number")
 }
@@ -29,10 +32,15 @@ test "the largest savings come first, and say what to do" {
     == ["Feed the swans", "Light the lamps", "Third quarter", "Open the gates"]
   expect tab.texts(css(".saving"))
     == ["Saves 4 steps", "Saves 4 steps", "Saves 2 steps", "Saves 1 step"]
+  expect tab.texts(css(".advice")) == [
+    "Change note 5 from F to G",
+    "Change note 1 from G to F",
+    "Change note 7 from F to E",
+    "Drop note 2, which is E",
+  ]
   expect tab.texts(css(".sizes"))[0] == "39 → 35 steps"
 
   // The swans would then end in G A G E, which is how Light the lamps begins.
-  expect tab.texts(css(".advice"))[0] == "Change note 5 from F to G"
   expect tab.texts(css("li:first-child .difference > *")).join(" ") == "A B C' A F G A G E"
   expect tab.texts(css("li:first-child del, li:first-child ins")) == ["F", "G"]
 
@@ -66,9 +74,7 @@ test "each edit saves what its card said, until none is left" {
   }
 
   expect barrel_size(tab) < 9
-  expect tab.is_visible(
-    "Short of silencing a chime, no single-note edit makes this barrel smaller."
-  )
+  expect tab.is_visible(no_cards)
 }
 
 test "old savings aren't shown while new ones are being found" {
@@ -99,4 +105,30 @@ test "lunch isn't made to sound like the swans" {
   tab.click("Apply to Chime 1")
   wait(1s)
   expect cards(tab) == ["Chime 2: Saves 1 step: Change note 4 from A to C"]
+}
+
+test "a closing rest doesn't make a tune sound different" {
+  tab = clock_of(["C D E G -", "C D E A"])
+  expect barrel_size(tab) == 9
+  expect cards(tab) == [
+    "Chime 2: Saves 4 steps: Drop note 4, which is A",
+    "Chime 1: Saves 3 steps: Add A after note 3",
+  ]
+}
+
+test "a rest between bells does" {
+  tab = clock_of(["C D E G", "C D - E", "C D F"])
+  expect barrel_size(tab) == 11
+  expect cards(tab) == [
+    "Chime 2: Saves 4 steps: Drop note 3, which is a rest",
+    "Chime 1: Saves 3 steps: Change note 3 from E to F",
+    "Chime 3: Saves 3 steps: Change note 3 from F to E",
+  ]
+}
+
+test "the same tune twice is never suggested, but can be written by hand" {
+  tab = clock_of(["C", "D"])
+  expect barrel_size(tab) == 2 and cards(tab) == [] and tab.is_visible(no_cards)
+  tab.type("Notes", "C")
+  expect barrel_size(tab) == 1
 }

@@ -1,6 +1,6 @@
 // The edits that would save the most room, each on a card.
 import ../rules/edits { Edit, Suggestion }
-import ../rules/notes { Note, Tune }
+import ../rules/notes { Note, Tune, max_notes }
 import ../state/advisor
 import ../state/player
 import ../state/workshop
@@ -19,7 +19,8 @@ pub view Suggestions() {
     match advisor.suggestions {
       none => <p class="nothing waiting">"Trying every single-note edit…"</p>
       some(found) if found.is_empty() => <p class="nothing">
-        "Short of silencing a chime, no single-note edit makes this barrel smaller."
+        "No single-note edit makes this barrel smaller, short of silencing a chime, "
+        "leaving it sounding the same as another, or taking it past {max_notes} notes."
       </p>
       some(found) => <ol>
         for suggestion in found[..min(found.size, most_shown)] key suggestion.index {
