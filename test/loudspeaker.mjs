@@ -232,12 +232,34 @@ async function theBusiestDayDoesNotClip(visit) {
   }
 }
 
+const isAsLoud = (sound, usual) => Math.abs(peak(sound) / peak(usual) - 1) < 0.02
+
+// The bell sounds at 0.7 s.
+async function muteCutsABellOff(visit) {
+  const inTab = await visit(fitRecorder, [{ id: 0, name: "Bell", notes: ["c"] }], rate, 3)
+  const sound = decoded(await inTab(async () => {
+    for (const [time, label] of [[0, "Ring it"], [0.9, "Mute"], [1.5, "Mute"], [2, "Ring it"]]) {
+      await runUntil(time)
+      await press(label)
+    }
+
+    await runUntil(3)
+    return recording()
+  }))
+
+  assert.ok(peak(part(sound, 0.7, 0.75)) > 0.15, "the bell is heard before Mute")
+  assert.equal(peak(part(sound, 1, 1.5)), 0, "it's silent a tenth of a second after Mute")
+  assert.equal(peak(part(sound, 1.5, 2.6)), 0, "it's still silent after unmuting")
+  assert.ok(isAsLoud(part(sound, 2.6, 3), part(sound, 0, 0.9)), "the next bell is as loud")
+}
+
 // Each check has a profile of its own, where no saved change hides the chimes that it's given.
 for (const check of [
   eachBellIsAudibleAndInTune,
   aTuneKeepsItsRhythm,
   missedBellsDoNotPileUp,
   theBusiestDayDoesNotClip,
+  muteCutsABellOff,
 ]) {
   await withSite(process.env.SITE, check)
   console.log(`ok: ${check.name}`)
