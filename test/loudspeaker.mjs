@@ -175,11 +175,13 @@ async function aTuneKeepsItsRhythm(visit) {
   }
 }
 
+// When a tune's hammers fall, in seconds from the press that starts it.
+const strikeTime = i => 0.643 + 0.34 * i
+
 // A bell that's started while the sound is held back would wait, and all would crash down at once.
 // So a tune leaves out the bells that it missed, and only the last press on the grid rings.
 async function missedBellsDoNotPileUp(visit) {
   const chimes = [{ id: 0, name: "Scale", notes: ["c", "d", "e", "f", "g", "a", "b"] }]
-  const strikeTime = i => 0.643 + 0.34 * i
   for (const state of ["suspended", "interrupted"]) {
     for (const [from, to] of [[0, 1.5], [1.15, 2.5], [0.8, 1.15], [1.85, 3]]) {
       const inTab = await visit(fitRecorder, chimes, rate, 3)
@@ -253,6 +255,70 @@ async function muteCutsABellOff(visit) {
   assert.ok(isAsLoud(part(sound, 2.6, 3), part(sound, 0, 0.9)), "the next bell is as loud")
 }
 
+// A bell is handed to the browser some 55 ms before it sounds, so Mute is tried all through that
+// time, for the second bell. However soon it ends, only the bells struck after that are heard.
+async function muteSilencesAnyMomentOfADay(visit) {
+  const chimes = [{ id: 0, name: "Scale", notes: ["c", "d", "e", "f", "g"], time: 6 * 60 }]
+  const record = async presses => {
+    const inTab = await visit(fitRecorder, chimes, rate, 2.3)
+    return decoded(await inTab(async presses => {
+      await press("Play the day")
+      for (const time of presses) {
+        await runUntil(time)
+        await press("Mute")
+      }
+
+      await runUntil(2.3)
+      return recording()
+    }, presses))
+  }
+
+  const usual = await record([])
+  assert.equal(onsets(usual).length, 5)
+  for (const presses of [[0.97, 1.2], [1, 1.01], [1.03, 1.4], [1.06, 1.3], [0.5, 0.8, 1.1, 1.9]]) {
+    const sound = await record(presses)
+    const [muted, unmuted] = presses.slice(-2)
+    const later = onsets(usual).filter((_, i) => strikeTime(i) > unmuted)
+    const next = later[0] / 1000
+    const when = `with Mute pressed at ${presses} s`
+    assert.equal(peak(part(sound, muted + 0.1, next - 0.002)), 0, `${when}, a bell goes on`)
+    assert.deepEqual(onsets(sound).filter(ms => ms > muted * 1000 + 100), later, when)
+    assert.ok(isAsLoud(part(sound, next, next + 0.2), part(usual, 0, 0.9)), `${when}, it's quieter`)
+  }
+}
+
+// While the browser holds the sound back, a ringing bell waits, and so does a press on the grid.
+// Neither comes back after Mute, whether the hold began before it or just after.
+async function muteSilencesWhatWasHeldBack(visit) {
+  const chimes = [{ id: 0, name: "Bell", notes: ["c"] }]
+  for (const steps of [
+    ["hold", "Mute"],
+    ["Mute", "hold"],
+    ["hold", "E at note 1", "Mute"],
+    ["hold", "G at note 1", "Mute", "Mute"],
+  ]) {
+    const inTab = await visit(fitRecorder, chimes, rate, 2)
+    const [heldAt, recorded] = await inTab(async steps => {
+      await press("Ring it")
+      for (const [i, step] of steps.entries()) {
+        await runUntil(1 + i / 200)
+        await (step === "hold" ? holdSound("interrupted") : press(step))
+      }
+
+      // The page's timers go by the real clock.
+      await new Promise(resolve => setTimeout(resolve, 100))
+      await runUntil(1.2)
+      await releaseSound()
+      return [1 + steps.indexOf("hold") / 200, await recording()]
+    }, steps)
+
+    // The recording leaves out the time for which it was held.
+    const sound = decoded(recorded)
+    assert.ok(peak(part(sound, 0.9, 1)) > 0.1, "a bell was ringing")
+    assert.equal(peak(part(sound, heldAt, 2)), 0, `after ${steps}, a sound comes back`)
+  }
+}
+
 // Each check has a profile of its own, where no saved change hides the chimes that it's given.
 for (const check of [
   eachBellIsAudibleAndInTune,
@@ -260,6 +326,8 @@ for (const check of [
   missedBellsDoNotPileUp,
   theBusiestDayDoesNotClip,
   muteCutsABellOff,
+  muteSilencesAnyMomentOfADay,
+  muteSilencesWhatWasHeldBack,
 ]) {
   await withSite(process.env.SITE, check)
   console.log(`ok: ${check.name}`)
