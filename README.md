@@ -88,6 +88,9 @@ tested:
   simulated clock. It checks that each bell is audible and within 0.5% of its pitch, and that three
   very busy days don't clip. With audio buffers of up to 20 ms, a tune has to keep its rhythm to
   2 ms, and start within 80 ms of its first hammer.
+- Mute, in the same recordings. Every sample is zero from a tenth of a second after it until a bell
+  is struck unmuted, even if the browser held the sound back meanwhile. That bell is within 2% of
+  its usual loudness.
 - Reading typed notes, saving, Undo and links. test/crash.mjs kills Chromium a few seconds after a
   change, and finds the change when it's reopened.
 

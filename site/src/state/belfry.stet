@@ -9,12 +9,31 @@ pub port Belfry {
 
   // The delay counts from the time of a frame. With no frame, the bell rings at once.
   ring(bell: Note, frame_ms: F64?, delay_ms: F64)
+
+  // Silences every bell that has been rung so far, even one that's yet to sound.
+  damp()
 }
 
 // A reading of the audio clock can be this far out, since it only moves a buffer at a time.
 const margin_ms = 25.0
 
-data Speaker { context: AudioContext, tone: AudioBuffer, input: GainNode }
+const input_gain = 0.3
+const output_gain = 0.5
+
+// Damped bells fade for this long, since a sudden edge is heard as a click.
+const fade = 30ms
+const fade_seconds = F64(fade.ms()) / 1000.0
+
+// The limiter looks 6 ms ahead, so it holds a little less than this much sound.
+const limiter_seconds = 0.008
+
+data Speaker {
+  context: AudioContext,
+  tone: AudioBuffer,
+  input: GainNode,
+  limiter: DynamicsCompressorNode,
+  output: GainNode,
+}
 
 var speaker: Speaker? = none
 
@@ -27,6 +46,8 @@ pub WebAudio is Belfry {
   fn wake(self) { start() }
 
   fn ring(self, bell: Note, frame_ms: F64?, delay_ms: F64) { play(bell, frame_ms, delay_ms) }
+
+  fn damp(self) { fade_out() }
 }
 
 fn connect() -> Speaker {
@@ -37,13 +58,17 @@ fn connect() -> Speaker {
 
   // At speed, dozens of bells are dying away at once, and their sum would clip. One bell
   // that's struck again and again can add up in phase, which a soft knee would let through.
-  input = GainNode(context, gain: 0.3)
   limiter = DynamicsCompressorNode(context, threshold: -14, knee: 6, ratio: 12)
-  output = GainNode(context, gain: 0.5)
-  input.connect(limiter)
+  output = GainNode(context, gain: output_gain)
   limiter.connect(output)
   output.connect(context.destination)
-  Speaker { context, tone, input }
+  Speaker { context, tone, input: new_input(limiter), limiter, output }
+}
+
+fn new_input(limiter: DynamicsCompressorNode) -> GainNode {
+  input = GainNode(limiter.context, gain: input_gain)
+  input.connect(limiter)
+  input
 }
 
 action start() {
@@ -83,11 +108,32 @@ action strike_once_awake(bell: Note) {
 }
 
 fn strike(bell: Note, start_ms: F64) {
-  Speaker { context, tone, input } = @speaker else return
+  Speaker { context, tone, input, .. } = @speaker else return
   source =
     AudioBufferSourceNode(context, buffer: tone, playback_rate: bell_tone.playback_rate(bell))
   source.connect(input)
   source.start(start_ms / 1000.0)
+}
+
+// The bells so far are left on an input that's turned down for good, and later ones get a new one.
+// The limiter stays, since a new one would make its first bell too quiet.
+action fade_out() {
+  overlap if running
+
+  strike_once_awake.stop()
+  current = @speaker else return
+  Speaker { context, input, limiter, output, .. } = current
+  @speaker = Speaker { ..current, input: new_input(limiter) }
+  input.gain.set_target_at_time(0, context.current_time, fade_seconds / 5.0)
+  input.gain.set_value_at_time(0, context.current_time + fade_seconds)
+
+  // If the browser is holding the sound back, the rest of the fade would be heard when it lets go.
+  await sleep(fade + 10ms)
+  if context.state != :running {
+    input.gain.set_value_at_time(0, context.current_time)
+    output.gain.set_value_at_time(0, context.current_time)
+    output.gain.set_value_at_time(output_gain, context.current_time + limiter_seconds)
+  }
 }
 
 // The two clocks drift, so the offset gives way if a bell would be in the past, or would trail far

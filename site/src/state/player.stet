@@ -120,7 +120,10 @@ pub fn tap(bell: Note) {
 
 pub fn set_speed(chosen: Speed) { @speed = chosen }
 
-pub fn toggle_mute() { @is_muted = not @is_muted }
+pub fn toggle_mute() {
+  @is_muted = not @is_muted
+  if @is_muted { Belfry.damp() }
+}
 
 fn ring(bell: Note, frame_ms: F64?, delay_ms: F64) {
   if not @is_muted { Belfry.ring(bell, frame_ms, delay_ms) }

@@ -7,6 +7,7 @@ pub data Listener {}
 pub Listener is Belfry {
   fn wake(self) {}
   fn ring(self, _bell: Note, _frame_ms: F64?, _delay_ms: F64) {}
+  fn damp(self) {}
 }
 
 pub fn heard() -> Text { spell(Belfry.ring.calls.map(call => call.args.bell)) }

@@ -107,6 +107,18 @@ test "ringing a chime twice starts it over, and Mute silences it" {
   expect heard() == "C C E"
 }
 
+test "the day and the hammers go on while it's muted" {
+  tab = open_clock(daily_chimes([("06:00", "C D E F")]))
+  tab.click("Play the day")
+  wait(700ms)
+  tab.click("Mute")
+  wait(700ms)
+  expect tab.texts(css(".bell.struck")).has("E") and caption(tab) == "06:00 Chime 1 ringing"
+  tab.click("Mute")
+  wait(1s)
+  expect heard() == "C F"
+}
+
 test "the machine cocks the right hammer, and then that bell shakes" {
   tab = open_tab("/")
   tab.click("Edit Lunch")

@@ -10,6 +10,7 @@ shared type Stopwatch { times: List<F64> = [] }
 Stopwatch is Belfry {
   fn wake(self) {}
   fn ring(edit self, _bell: Note, _frame_ms: F64?, delay_ms: F64) { @times.push(now() + delay_ms) }
+  fn damp(self) {}
 }
 
 with test_tabs, Belfry = Stopwatch {}
