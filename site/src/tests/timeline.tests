@@ -1,4 +1,5 @@
-import test_tabs { BrowserTab, css, role, wait }
+import test_tabs { BrowserTab, css, open_tab, role, wait }
+import ../rules/score { TimeOfDay, clock_text }
 import ../state/belfry { Belfry }
 import ./clocks { daily_chimes, open_clock }
 import ./listener { Listener, heard }
@@ -23,4 +24,38 @@ test "Tab reaches the marks in the order that they ring, and Enter sets the very
   tab.click("Play on")
   wait(8s)
   expect heard() == "C D" and tab.is_visible("The day is done.")
+}
+
+type Times = List<TimeOfDay> where 1 <= it.size <= 10
+
+fn open_times(times: Times) -> BrowserTab {
+  spelled = times.map(clock_text)
+  open_clock(daily_chimes(spelled.map(at => (at[..], "C"))))
+}
+
+test "every mark is announced and works by the keyboard, from dawn to dawn" (times: Times) {
+  set_time_limit(240s)
+  tab = open_times(times)
+  tab.focus("Play the day")
+  for index in List.filled_by(times.size, i => i).sorted_by(i => (times[i] < 6 * 60, times[i])) {
+    at = clock_text(times[index])
+    tab.press("tab")
+    expect tab.is_focused(role(:button, "Chime {index + 1}, {at}"))
+    tab.press(if index % 2 == 0 { "space" } else { "enter" })
+    expect clock(tab) == at
+  }
+}
+
+test "the hourly marks take no Tab stops, and the slider moves by five minutes" {
+  tab = open_tab("/")
+  tab.focus("Play the day")
+  for target in [mark(1), mark(6), mark(7), mark(8), "Time of day"] {
+    tab.press("tab")
+    expect tab.is_focused(target)
+  }
+
+  tab.press("right")
+  expect clock(tab) == "06:05"
+  tab.click(css(".cue[data-tip='Half hour, 09:30']"))
+  expect clock(tab) == "09:30"
 }
