@@ -14,6 +14,8 @@ input { display: block; width: 100%; min-height: 0; height: 1.1rem; margin: 0 }
   z-index: 1;
   width: 1.1rem;
   height: 1.1rem;
+  min-height: 0;
+  padding: 0;
   border-radius: 50%;
   color: var(--night);
   font-size: 0.7rem;

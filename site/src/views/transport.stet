@@ -50,7 +50,7 @@ view Timeline() {
   live cues = day.cues(workshop.current.chimes)
 
   <div class="timeline">
-    <div class="cues" aria-hidden="true">
+    <div class="cues">
       for i, cue in @cues key i {
         <CueMark cue={cue}/>
       }
@@ -75,15 +75,25 @@ view Timeline() {
 
 view CueMark(cue: Cue) {
   chime = workshop.current.chimes.get(cue.index) else return
+  label = "{chime.title()}, {clock_text(time_at(cue.minute))}"
 
-  <span
-    class="cue color-{chime.id}"
-    role="presentation"
-    class.daily={chime.repeat == :daily}
-    style.left="{percent_of_day(cue.minute)}%"
-    data-tip="{chime.title()}, {clock_text(time_at(cue.minute))}"
-    on.click={player.set_clock(cue.minute)}
-  >
-    if chime.repeat == :daily { "{cue.index + 1}" }
-  </span>
+  if chime.repeat == :daily {
+    <button
+      class="plain cue daily color-{chime.id}"
+      style.left="{percent_of_day(cue.minute)}%"
+      aria-label={label}
+      data-tip={label}
+      on.click={player.set_clock(cue.minute)}
+    >
+      "{cue.index + 1}"
+    </button>
+  } else {
+    <span
+      class="cue color-{chime.id}"
+      role="presentation"
+      style.left="{percent_of_day(cue.minute)}%"
+      data-tip={label}
+      on.click={player.set_clock(cue.minute)}
+    ></span>
+  }
 }
