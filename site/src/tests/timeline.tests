@@ -59,3 +59,26 @@ test "the hourly marks take no Tab stops, and the slider moves by five minutes" 
   tab.click(css(".cue[data-tip='Half hour, 09:30']"))
   expect clock(tab) == "09:30"
 }
+
+// Each mark has room for its number, lies within the timeline, and covers nothing else.
+fn expect_clear_marks(tab: BrowserTab, count: Int) {
+  marks = tab.bounding_boxes(css(".cue.daily"))
+  others = tab.bounding_boxes(css(".caption, .transport input, .transport button:not(.cue)"))
+  timeline = tab.bounding_box(css(".timeline"))
+  expect marks.size == count and not tab.overflows_horizontally(css(".cue.daily"))
+  for i, box in marks {
+    expect not (marks[..i] + others).any(other => other.overlaps(box))
+    expect timeline.x <= box.x <= timeline.x + timeline.width - box.width and timeline.y <= box.y
+  }
+}
+
+test "ten marks at noon can all be read and pressed" {
+  tab = open_times(List.filled(10, 12 * 60))
+  tab.resize(each(1280, 390), 900)
+  expect_clear_marks(tab, 10)
+  for number in 1..=10 {
+    tab.type("Time of day", "0")
+    tab.tap(mark(number))
+    expect clock(tab) == "12:00"
+  }
+}
