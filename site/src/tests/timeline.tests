@@ -82,3 +82,37 @@ test "ten marks at noon can all be read and pressed" {
     expect clock(tab) == "12:00"
   }
 }
+
+// The marks run on past dawn or past midnight, and the timeline has its ends at dawn.
+test "marks keep clear however close their times are, on any screen" {
+  set_time_limit(240s)
+  (first, gap) = (each(5 * 60 + 55, 23 * 60 + 55), each(1, 20, 61, 119, 120))
+  tab = open_times(List.filled_by(10, i => (first + gap * (i * 3 % 10)) % (24 * 60)))
+  for width in [1280, 769, 390, 320, 280] {
+    tab.resize(width, 900)
+    expect_clear_marks(tab, 10)
+  }
+}
+
+test "a mark's tooltip doesn't keep the pointer from the other marks" {
+  tab = open_times([12 * 60, 12 * 60, 14 * 60, 14 * 60])
+  tab.hover(mark(2))
+  wait(1s)
+  expect tab.is_visible(role(:tooltip))
+  number = each(1, 4)
+  tab.point_at(mark(number), 8.0, 8.0)
+  tab.pointer_down()
+  tab.pointer_up()
+  expect clock(tab) == if number == 1 { "12:00" } else { "14:00" }
+}
+
+test "a chime's first note gives it a mark, without moving the grid from under the pointer" {
+  tab = open_tab("/")
+  tab.resize(1280, 2000)
+  tab.click("Add a chime")
+  cell = tab.bounding_box("G at note 1")
+  expect tab.count(mark(9)) == 0
+  tab.click("G at note 1")
+  expect tab.bounding_box("G at note 1") == cell
+  expect_clear_marks(tab, 5)
+}
