@@ -65,6 +65,10 @@ The plan of a performance (day.stet, performance.stet):
 - Stop a day at any moment, and what's still to ring is just the chimes that hadn't finished. Even if
   the chimes are changed meanwhile, going on from there leaves a finished one for a later minute.
 
+The timeline (marks.stet):
+
+- Two once-a-day marks that are under two hours apart on the timeline are given different rows.
+
 Editing (score.stet, notes.stet):
 
 - Adding, changing or removing a chime leaves the others as they were, and adding is refused only
@@ -80,6 +84,8 @@ tested:
 - That the player follows the plan, and keeps its place through a pause, a change or a chime that's
   rung alone. The proofs take two chimes to be the same if they have the same id and origin. That
   the page gives each new chime a fresh origin is only tested.
+- That the timeline draws those rows clear of each other, of the caption and of the controls, on
+  screens from 280 to 1280 pixels wide, and that the keyboard reaches and presses the marks.
 - That the clock shows a chime's time as it rings, and that each hammer falls as its own pin passes.
 - The rhythm that's asked of the loudspeaker, which is even to a millisecond at each speed, at 40
   frames a second or more. On a slower screen a bell can be late by less than a frame, which is
@@ -104,9 +110,9 @@ No test judges whether the bells sound good, or uses a real sound device.
 - A rest takes a step like any note, and has no pin.
 - A tune may be longer than the barrel, which then goes round more than once. `C G C G C` needs two
   steps.
-- An edit changes, adds or drops one note. Each chime offers its best one, and the best four of
-  those are shown. A tie goes to the edit that's least noticeable: the smallest move in pitch, then
-  a change to or from a rest, then a dropped note, then an added one. Savings don't add up.
+- An edit changes, adds or drops one note. Each chime offers its best allowed one, and the best four
+  of those are shown. A tie goes to the edit that's least noticeable: the smallest move in pitch,
+  then a change to or from a rest, then a dropped note, then an added one. Savings don't add up.
 - Hourly chimes are quiet from 20:00 to 08:00, and are hurried after their first ringing, so that
   the castle's day takes under two minutes. After a change or a skip, each has its slow ringing
   again. Chimes that are due together ring in the list's order.
@@ -117,6 +123,8 @@ No test judges whether the bells sound good, or uses a real sound device.
   that minute on.
 - While the browser holds the sound back, as for a phone call, the day goes on in silence, and the
   bells that it misses aren't made up.
+- Once-a-day marks that are under two hours apart are stacked, each above its own time, and the
+  timeline grows to hold them. A chime with no notes has no mark, but room is kept for it.
 - Between chimes the hammers' tips swing clear, and the barrel winds on to the next start mark.
 
 ## How it works

@@ -81,5 +81,5 @@ test "the timeline marks each ringing at its time" {
   expect tab.count(css(".cue")) == 4 * 12 + 4
   tab.type("At", "18:00")
   expect tab.attribute(css(".cue.color-0"), "data-tip") == "Open the gates, 18:00"
-  expect tab.attribute(css(".cue.color-0"), "style") == "left: 50%;"
+  expect tab.attribute(css(".cue.color-0"), "style") == "left: 50%; --row: 0;"
 }

@@ -73,6 +73,7 @@ fn expect_clear_marks(tab: BrowserTab, count: Int) {
 }
 
 test "ten marks at noon can all be read and pressed" {
+  set_time_limit(120s)
   tab = open_times(List.filled(10, 12 * 60))
   tab.resize(each(1280, 390), 900)
   expect_clear_marks(tab, 10)

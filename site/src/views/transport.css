@@ -6,13 +6,17 @@
 .cues, .hours { position: relative; height: 1.1rem; margin: 0 0.5rem }
 input { display: block; width: 100%; min-height: 0; height: 1.1rem; margin: 0 }
 
+/* Marks that are close in time are stacked, and the timeline grows to hold them. */
+.cues { --row-height: 1.25rem; height: calc(1.1rem + var(--top-row) * var(--row-height)) }
+
 .cue, .hours span { position: absolute; bottom: 0; translate: -50% }
 .hours { color: var(--faint); font-size: 0.72rem }
 .cue { width: 2px; height: 0.45rem; background: var(--chime); cursor: pointer }
 
 .cue.daily {
+  bottom: calc(var(--row) * var(--row-height));
   z-index: 1;
-  width: 1.1rem;
+  width: min(1.1rem, var(--widest));
   height: 1.1rem;
   min-height: 0;
   padding: 0;
@@ -28,4 +32,5 @@ input { display: block; width: 100%; min-height: 0; height: 1.1rem; margin: 0 }
   .transport { padding: 0.6rem }
   .play { flex: 1; min-width: 0 }
   .timeline { flex-basis: 100%; order: -1 }
+  .cues { --row-height: 1.5rem }
 }

@@ -1,6 +1,7 @@
 // The controls that play the day, and a timeline of it.
 import icons { Icon }
 import ../rules/day { Cue, Minute, time_at }
+import ../rules/marks { mark_minutes }
 import ../rules/score { clock_text, minutes_a_day }
 import ../state/player { Speed }
 import ../state/workshop
@@ -48,11 +49,16 @@ fn percent_of_day(minute: Int) -> F64 { F64(minute) * 100.0 / F64(minutes_a_day)
 
 view Timeline() {
   live cues = day.cues(workshop.current.chimes)
+  live rows = marks.rows(workshop.current.chimes)
 
   <div class="timeline">
-    <div class="cues">
+    <div
+      class="cues"
+      style.--top-row={@rows.max() else 0}
+      style.--widest="{percent_of_day(mark_minutes).floor()}%"
+    >
       for i, cue in @cues key i {
-        <CueMark cue={cue}/>
+        <CueMark cue={cue} row={@rows[cue.index]}/>
       }
     </div>
     <input
@@ -73,7 +79,7 @@ view Timeline() {
   </div>
 }
 
-view CueMark(cue: Cue) {
+view CueMark(cue: Cue, row: Size) {
   chime = workshop.current.chimes.get(cue.index) else return
   label = "{chime.title()}, {clock_text(time_at(cue.minute))}"
 
@@ -81,8 +87,10 @@ view CueMark(cue: Cue) {
     <button
       class="plain cue daily color-{chime.id}"
       style.left="{percent_of_day(cue.minute)}%"
+      style.--row={row}
       aria-label={label}
       data-tip={label}
+      data-tip-side={if row == 0 { "bottom" } else { "right" }}
       on.click={player.set_clock(cue.minute)}
     >
       "{cue.index + 1}"
