@@ -19,6 +19,8 @@ It's written in Stet, whose pages are experimental. It has only been tried in Ch
   sixteen notes on eight bells, and rings once a day or at one of the quarters of each hour.
 - **Read the barrel** end on, or unrolled at the foot of the page. A chime's number is its start mark.
 - **Shrink it** with a suggestion, which you can hear before you apply it.
+- **Enter your room** beside the barrel. If the chimes are over it, the page offers a plan to fit.
+- **Lock the notes** that you want spared, with the padlocks above the grid.
 - Your chimes are saved in the browser, and **Copy link** shares them. Undo goes back 200 steps. A
   link or an example asks before it replaces chimes of your own.
 
@@ -38,6 +40,26 @@ It's written in Stet, whose pages are experimental. It has only been tried in Ch
 - **Mute ends all sound within a tenth of a second,** including a bell that was about to be struck.
   The day and the hammers go on. After unmuting you hear only the bells that are struck from then
   on, at their usual loudness.
+- **The room** is the most steps that the barrel may have: a whole number from 1 to 160, or nothing
+  for no limit. It takes effect on Enter or on leaving the field. Anything else is refused with the
+  reason, and the old room stands. The barrel is still the smallest one, and plays when it's over.
+- **No card or plan changes or drops a locked note, or parts two locked neighbors.** A wholly locked
+  chime is offered no edit at all. Rests can be locked like any note.
+- **A lock follows its note** when others are added or dropped, and new notes are unlocked. Changing
+  a locked note by hand unlocks it. Each typed change keeps the locks on the notes that the old and
+  new tunes share at their beginning, and then, of what's left, at their end.
+- **A plan** begins with the first card. Each next edit is the card that would then come first among
+  the chimes that the plan hasn't edited, counting those beyond the four shown. It stops as soon as
+  the chimes fit, or when there's no such card. One that falls short says by how much and can still
+  be applied, and the next starts afresh. The page never calls a plan the shortest, or fitting
+  impossible.
+- **Applying a plan** gives exactly the steps that it promised, edits each chime at most once, and
+  leaves no edited chime sounding the same as another. One Undo takes it all back.
+- **Cards and plan are withdrawn** the moment that they're out of date. You can play and edit while
+  they're worked out.
+- **Setting the room or a lock is a change like any other.** It's saved, undone, carried by a link,
+  and asked about before it's replaced. The examples, and earlier saves and links, have neither.
+- **Each row of the unrolled chart shows its chime's name and first step,** without hovering.
 
 ## The rules that it keeps
 
