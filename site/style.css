@@ -14,6 +14,7 @@
   --faint: #a3a8ba;
   --brass: #e2b350;
   --dull-brass: #8d7238;
+  --alarm: #ff9d8a;
 }
 
 html, body, .page { background: var(--night); color: var(--ink) }

@@ -1,7 +1,8 @@
-// The chimes that someone has written, which is all that the page saves.
+// The chimes that someone has written, and the room for them. This is all that the page saves.
 import json { Json }
 import ./barrel { Tunes, max_tunes }
 import ./notes { Tune }
+import ./room { Room }
 
 pub const minutes_a_day = 24 * 60
 pub const max_name_bytes = 120
@@ -48,7 +49,8 @@ pub fn Chime.title(self) -> Text {
 
 pub type Chimes = List<Chime> where it.size <= max_tunes
 
-pub type Score { pub readonly chimes: Chimes = [] }
+// `room` is none if there's no limit.
+pub type Score { pub readonly chimes: Chimes = [], pub room: Room? = none }
   claim every later in 0..@chimes.size {
     every earlier in 0..later { @chimes[earlier].id != @chimes[later].id }
   }
@@ -71,6 +73,7 @@ pub fn Score.is_full(self) -> Bool { @chimes.size == max_tunes }
 pub fn Score.add(edit self, name: Name, origin: Int) -> Id? {
   claim if result is some(id) { @chimes == old @chimes + [Chime { id, name, origin }] }
   claim if result is none { @chimes == old @chimes and @chimes.size == 10 }
+  claim @room == old @room
 
   if @is_full() { return none }
   for id in 0..max_tunes {
@@ -87,7 +90,7 @@ pub fn Score.add(edit self, name: Name, origin: Int) -> Id? {
 
 // Replaces the chime that has this one's id, if it's still there.
 pub fn Score.update(edit self, chime: Chime) {
-  claim @chimes.size == old @chimes.size
+  claim @chimes.size == old @chimes.size and @room == old @room
   claim every i, was in old @chimes {
     @chimes[i] == if was.id == chime.id { chime } else { was }
   }
@@ -96,7 +99,7 @@ pub fn Score.update(edit self, chime: Chime) {
 }
 
 pub fn Score.remove(edit self, id: Id) {
-  claim @chimes == (old @chimes).filter(chime => chime.id != id)
+  claim @chimes == (old @chimes).filter(chime => chime.id != id) and @room == old @room
 
   if @index_of(id) is some(index) { _ = @chimes.remove(index) }
 }

@@ -4,6 +4,7 @@ import extra/undo
 import widgets/toasts
 import ../rules/barrel { Barrel }
 import ../rules/examples { Example }
+import ../rules/room { Fit, Room }
 import ../rules/score { Chime, Id, Score }
 
 // Earlier builds saved the chimes here. They stand until the first change.
@@ -30,6 +31,7 @@ pub var offered: Offer? = none
 pub live current = @saved.value
 pub live tunes = @current.tunes()
 pub live barrel = Barrel(@tunes)
+pub live fit: Fit? = @current.room.map(limit => room.fit(@barrel.size(), limit))
 pub live is_unreadable = @saved.is_unreadable or (@saved.found is none and @inherited.is_unreadable)
 pub live can_undo = @history.can_undo()
 pub live can_redo = @history.can_redo()
@@ -67,6 +69,12 @@ pub fn finish_typing() { @is_typing = false }
 pub fn remove(id: Id) {
   var next = copy @current
   next.remove(id)
+  replace_all(next)
+}
+
+pub fn set_room(limit: Room?) {
+  var next = copy @current
+  next.room = limit
   replace_all(next)
 }
 

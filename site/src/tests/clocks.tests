@@ -22,3 +22,8 @@ pub fn daily_chimes(chimes: [(Str, Str)]) -> Score {
 
   written
 }
+
+pub fn enter_room(tab: BrowserTab, text: Str) {
+  tab.type("Room, in steps", text)
+  tab.press("enter")
+}

@@ -1,6 +1,7 @@
-// The barrel's picture, and how much room the overlaps have saved.
+// The barrel's picture, how much the overlaps have saved, and whether it fits.
 import ../state/workshop
 import ./ring { Ring }
+import ./room_field { RoomField }
 
 pub view BarrelPanel() {
   live written = workshop.tunes.sum(tune => tune.size)
@@ -14,5 +15,6 @@ pub view BarrelPanel() {
       <div><dt>"Overlapped"</dt><dd>"{@size}"</dd></div>
       <div><dt>"Steps saved"</dt><dd class="saved">"{@written - @size}"</dd></div>
     </dl>
+    <RoomField/>
   </section>
 }
