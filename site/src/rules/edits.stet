@@ -10,6 +10,16 @@ pub fn Edit.position(self) -> Size {
   }
 }
 
+// Where the edit leaves the note that was at this place. It's none if that note is changed or
+// dropped.
+pub fn Edit.new_place(self, was: Size) -> Size? {
+  match self {
+    :change(at, _) => if was == at { none } else { was }
+    :remove(at) => if was == at { none } else if was < at { was } else { was - 1 }
+    :insert(at, _) => if was < at { was } else { was + 1 }
+  }
+}
+
 // `index` says which tune to edit, and `edited` is what it becomes.
 pub data Suggestion { index: Size, change: Edit, edited: Tune, saves: Size }
 
@@ -30,6 +40,13 @@ pub fn apply(change: Edit, tune: Tune) -> Tune? {
       result is none
     } else {
       result is some(edited) and edited == tune[..at] + [note] + tune[at..]
+    }
+  }
+
+  // Each note that the edit leaves is found at its new place.
+  claim if result is some(edited) {
+    every was, note in tune {
+      if change.new_place(was) is some(at) { edited.get(at) == note }
     }
   }
 

@@ -21,6 +21,20 @@ pub const bells: List<Note> = Note.all.filter(note => note != :rest)
 
 pub type Tune = List<Note> where it.size <= max_notes
 
+// The places in a tune of the notes that are locked.
+pub type Locks = List<Size>
+
+// Whether each lock is on a note. They go in order, so that the same locks are always equal.
+pub fn are_locks_on(locks: [Size], notes: [Note]) -> Bool {
+  claim result == every i, at in locks { at < notes.size and (i == 0 or locks[i - 1] < at) }
+
+  for i, at in locks {
+    if at >= notes.size or (i > 0 and locks[i - 1] >= at) { return false }
+  }
+
+  true
+}
+
 // The tune without the rests at its beginning and its end. Two tunes sound the same if these are
 // equal.
 pub fn sounding(notes: [Note]) -> [Note] {

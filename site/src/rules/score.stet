@@ -1,7 +1,7 @@
 // The chimes that someone has written, and the room for them. This is all that the page saves.
 import json { Json }
 import ./barrel { Tunes, max_tunes }
-import ./notes { Tune }
+import ./notes { Locks, Tune, are_locks_on }
 import ./room { Room }
 
 pub const minutes_a_day = 24 * 60
@@ -32,7 +32,8 @@ pub data Chime {
   repeat: Repeat = :daily,
   time: TimeOfDay = 12 * 60,
   origin: Int = 0,
-}
+  locks: Locks = [],
+} where are_locks_on(locks, notes)
 
 // Which chime this is, whatever has been done to it.
 pub data Identity { id: Id, origin: Int }

@@ -26,3 +26,15 @@ test "saved text that breaks a rule is refused" {
   expect json.try_decode<Score>("\{\"chimes\":[{lunch}]}")?.tunes() == [tune("C -")]
   expect json.try_decode<Score>("\{\"chimes\":[{lunch},{lunch}]}") is none
 }
+
+test "so are locks that aren't on notes or are out of order, and a room that's out of range" {
+  saved = `{"chimes":[{"id":0,"name":"Lunch","notes":["c","rest"],"locks":[0,1]}],"room":160}`
+  expect json.try_decode<Score>(saved)?.chimes[0].locks == [0, 1]
+  for locks in ["[2]", "[-1]", "[1,0]", "[1,1]"] {
+    expect json.try_decode<Score>(saved.replace("[0,1]", locks)) is none
+  }
+
+  for limit in ["0", "161", "3.5"] {
+    expect json.try_decode<Score>(saved.replace("160", limit)) is none
+  }
+}

@@ -3,7 +3,7 @@
 import worker
 import ../rules/barrel { Tunes }
 import ../rules/edits { Suggestion }
-import ../rules/score { Chime }
+import ../rules/locks
 import ./workshop
 
 data Findings { tunes: Tunes, suggestions: List<Suggestion> }
@@ -31,5 +31,7 @@ pub fn accept(suggestion: Suggestion) {
   if @suggestions?.has(suggestion) != true { return }
   chime = workshop.current.chimes[suggestion.index]
   workshop.select(chime.id)
-  workshop.update(Chime { ..chime, notes: suggestion.edited })
+  workshop.update(
+    locks.after_edit(chime, suggestion.change) else panic("it was found for this tune")
+  )
 }

@@ -1,6 +1,7 @@
 // Runs a performance, a frame at a time, and rings the bells that it strikes.
 import ../rules/day { Minute }
 import ../rules/edits { Suggestion }
+import ../rules/locks
 import ../rules/notes { Note }
 import ../rules/performance { Performance, Pose, Stance }
 import ../rules/score { Chime, Id, minutes_a_day }
@@ -106,7 +107,7 @@ pub fn play_chime(id: Id) {
 
 pub fn try_out(suggestion: Suggestion) {
   var edited = copy workshop.current
-  edited.update(Chime { ..edited.chimes[suggestion.index], notes: suggestion.edited })
+  edited.update(locks.after_edit(edited.chimes[suggestion.index], suggestion.change) else return)
   Belfry.wake()
   stop()
   begin(:trial, performance.solo(edited, @resting, suggestion.index))

@@ -1,6 +1,7 @@
 // The form for the selected chime.
 import icons { Icon }
 import ../rules/day { first_hourly_time, hourly_curfew }
+import ../rules/locks
 import ../rules/notes { Tune, read_tune, spell }
 import ../rules/score { Chime, Repeat, clock_text, max_name_bytes, read_clock }
 import ../state/player
@@ -112,7 +113,7 @@ view NotesField(chime: Chime) {
     }
 
     @draft = Draft { text, notes: typed }
-    workshop.update_by_typing(Chime { ..chime, notes: typed })
+    workshop.update_by_typing(locks.after_typing(chime, typed))
   }
 
   live mistake = @draft?.mistake else ""

@@ -1,19 +1,19 @@
 // A tune as a grid to press, with a row for each bell and a column for each step. The cells are
 // left out of the tab order, since the Notes field does the same job for a keyboard.
-import ../rules/edits
-import ../rules/notes { Note, bells, max_notes, toggled }
+import ../rules/locks
+import ../rules/notes { Note, bells, max_notes }
 import ../rules/score { Chime }
 import ../state/player
 import ../state/workshop
 
 fn toggle(chime: Chime, at: Size, bell: Note) {
   if chime.notes.get(at) != bell { player.tap(bell) }
-  workshop.update(Chime { ..chime, notes: toggled(chime.notes, at, bell) })
+  workshop.update(locks.after_press(chime, at, bell))
 }
 
 fn remove_step(chime: Chime, at: Size) {
-  shorter = edits.apply(:remove(at), chime.notes) else return
-  workshop.update(Chime { ..chime, notes: shorter })
+  shorter = locks.after_edit(chime, :remove(at)) else return
+  workshop.update(shorter)
 }
 
 pub view NoteGrid(chime: Chime) {
