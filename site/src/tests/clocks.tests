@@ -1,6 +1,6 @@
 // Opens the page on chimes of a test's choosing.
 import json
-import test_tabs { BrowserTab, open_tab }
+import test_tabs { BrowserTab, css, open_tab }
 import ../rules/notes { tune }
 import ../rules/score { Chime, Score, read_clock }
 
@@ -26,4 +26,10 @@ pub fn daily_chimes(chimes: [(Str, Str)]) -> Score {
 pub fn enter_room(tab: BrowserTab, text: Str) {
   tab.type("Room, in steps", text)
   tab.press("enter")
+}
+
+// The numbers of the notes that the editor shows as locked.
+pub fn locked_notes(tab: BrowserTab) -> List<Int> {
+  List.filled_by(tab.count(css(".lock")), at => at + 1)
+    .filter(number => tab.attribute("Lock note {number}", "aria-pressed") == "true")
 }

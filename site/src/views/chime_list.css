@@ -25,5 +25,7 @@ button.plain {
 .mark { grid-row: span 2; transition: box-shadow 0.2s }
 .ringing .mark { box-shadow: 0 0 0 5px color-mix(in srgb, var(--chime) 40%, transparent) }
 strong, small { overflow: hidden; text-overflow: ellipsis; white-space: nowrap }
-small { grid-column: span 2 }
+small:last-child { grid-column: span 2 }
+time { text-align: end }
 time, small { color: var(--faint); font-size: 0.8rem; font-variant-numeric: tabular-nums }
+.locks { display: flex; align-items: center; justify-content: end; gap: 0.2rem; color: var(--brass); font-size: 0.8rem }

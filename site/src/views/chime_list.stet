@@ -47,12 +47,19 @@ view Row(index: Size, chime: Chime) {
       class="plain"
       aria-label="Edit {chime.title()}"
       aria-pressed={@is_selected}
+      aria-describedby={if chime.locks.is_empty() { none } else { "locks-{chime.id}" }}
       on.click={open_in_editor(chime)}
     >
       <span class="mark">"{index + 1}"</span>
       <strong>{chime.title()}</strong>
       <time>{when(chime)}</time>
       <small>{whereabouts(index, chime)}</small>
+      if not chime.locks.is_empty() {
+        <span class="locks" id="locks-{chime.id}">
+          <Icon name={icons.lock}/>
+          if chime.locks.size == chime.notes.size { "All locked" } else { "{chime.locks.size} locked" }
+        </span>
+      }
     </button>
   </li>
 }

@@ -11,6 +11,9 @@
   font-weight: 600;
 }
 
+.all-locks { display: flex; align-items: center; gap: 0.25rem; margin-bottom: -0.4rem }
+.all-locks p { flex: 1; color: var(--faint); font-size: 0.8rem; line-height: 1.25 }
+
 .fields { display: flex; flex-wrap: wrap; gap: 0.4rem 0.6rem }
 label { color: var(--faint); font-size: 0.8rem }
 label input, label select { color: var(--ink); font-size: 0.95rem }

@@ -48,11 +48,32 @@ view ChimeForm(chime: Chime) {
         <Icon name={icons.trash}/>
       </button>
     </div>
+    <AllLocks chime={chime}/>
     <NoteGrid chime={chime}/>
     <div class="fields">
       <NotesField chime={chime}/>
       <Timing chime={chime}/>
     </div>
+  </div>
+}
+
+view AllLocks(chime: Chime) {
+  <div class="all-locks">
+    <p>"Suggestions spare locked notes."</p>
+    <button
+      class="small ghost"
+      disabled={chime.notes.is_empty()}
+      on.click={workshop.update(locks.with_all_locks(chime, true))}
+    >
+      "Lock all"
+    </button>
+    <button
+      class="small ghost"
+      disabled={chime.notes.is_empty()}
+      on.click={workshop.update(locks.with_all_locks(chime, false))}
+    >
+      "Unlock all"
+    </button>
   </div>
 }
 

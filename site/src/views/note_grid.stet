@@ -1,5 +1,7 @@
 // A tune as a grid to press, with a row for each bell and a column for each step. The cells are
-// left out of the tab order, since the Notes field does the same job for a keyboard.
+// left out of the tab order, since the Notes field does the same job for a keyboard. The locks
+// are in it, and go along the top, where a finger can't hit Remove by mistake.
+import icons { Icon }
 import ../rules/locks
 import ../rules/notes { Note, bells, max_notes }
 import ../rules/score { Chime }
@@ -30,11 +32,24 @@ pub view NoteGrid(chime: Chime) {
 }
 
 view Column(chime: Chime, at: Size) {
+  live is_locked = chime.locks.has(at)
+
   <div
     class="column"
     class.unused={at >= chime.notes.size}
+    class.locked={@is_locked}
     class.now={player.note_of(chime.id) == at}
   >
+    if at < chime.notes.size {
+      <button
+        class="plain lock"
+        aria-label="Lock note {at + 1}"
+        aria-pressed={@is_locked}
+        on.click={workshop.update(locks.with_lock_toggled(chime, at))}
+      >
+        <Icon name={if @is_locked { icons.lock } else { icons.lock_open }}/>
+      </button>
+    }
     for bell in bells.reversed() {
       <button
         class="plain cell"
