@@ -1,6 +1,6 @@
 // Single-note edits, and the search for those that save the most room.
 import ./barrel { Tunes, steps_needed }
-import ./notes { Note, Tune, max_notes, sounding }
+import ./notes { Locks, Note, Tune, max_notes, sounding }
 
 pub type Edit = change(at: Size, note: Note) | remove(at: Size) | insert(at: Size, note: Note)
 
@@ -71,6 +71,36 @@ pub spec fn is_allowed(tunes: Tunes, index: Size, edited: Tune) -> Bool {
     and every i, other in tunes { i == index or sounding(other) != sounding(edited) }
 }
 
+// Whether the locks let this edit be offered, by the rule in README.md.
+pub spec fn is_unlocked(change: Edit, tune: Tune, locks: [Size]) -> Bool {
+  is_wholly_locked = tune.size > 0 and every at in 0..tune.size { locks.has(at) }
+  not is_wholly_locked and match change {
+    :change(at, _) | :remove(at) => not locks.has(at)
+    :insert(at, _) => not any before in locks { before + 1 == at and locks.has(at) }
+  }
+}
+
+// Whether every locked note outlasts the edit, and every two locked neighbors are still neighbors.
+pub spec fn spares(change: Edit, locks: [Size]) -> Bool {
+  every first in locks {
+    change.new_place(first) is some(place) and every second in locks {
+      if second == first + 1 { change.new_place(second) is some(next) and next == place + 1 }
+    }
+  }
+}
+
+fn is_barred(change: Edit, tune: Tune, locks: [Size]) -> Bool {
+  claim result == not is_unlocked(change, tune, locks)
+
+  at = change.position()
+  if locks.has(at) and (change is not :insert(..) or (at > 0 and locks.has(at - 1))) { return true }
+  for place in 0..tune.size {
+    if not locks.has(place) { return false }
+  }
+
+  not tune.is_empty()
+}
+
 pub fn replaced(tunes: Tunes, index: Size, tune: Tune) -> Tunes {
   require index < tunes.size
   claim result == tunes[..index] + [tune] + tunes[index + 1..]
@@ -87,8 +117,10 @@ pub spec fn steps_saved(tunes: Tunes, index: Size, edited: Tune) -> Int {
 }
 
 // Whether the suggestion is one edit away from its tune, is allowed, and saves just what it says.
-pub spec fn is_honest(suggestion: Suggestion, tunes: Tunes) -> Bool {
+pub spec fn is_honest(suggestion: Suggestion, tunes: Tunes, locks: [Locks]) -> Bool {
   suggestion.index < tunes.size
+    and suggestion.index < locks.size
+    and is_unlocked(suggestion.change, tunes[suggestion.index], locks[suggestion.index])
     and apply(suggestion.change, tunes[suggestion.index]) == suggestion.edited
     and is_allowed(tunes, suggestion.index, suggestion.edited)
     and suggestion.saves > 0
@@ -96,10 +128,18 @@ pub spec fn is_honest(suggestion: Suggestion, tunes: Tunes) -> Bool {
 }
 
 // Whether this edit saves no more than `limit`, or isn't allowed.
-pub spec fn saves_at_most(tunes: Tunes, index: Size, change: Edit, limit: Int) -> Bool {
-  require index < tunes.size
+pub spec fn saves_at_most(
+  tunes: Tunes,
+  locks: [Locks],
+  index: Size,
+  change: Edit,
+  limit: Int,
+) -> Bool {
+  require index < tunes.size and index < locks.size
 
-  if apply(change, tunes[index]) is some(edited) and is_allowed(tunes, index, edited) {
+  if apply(change, tunes[index]) is some(edited)
+      and is_allowed(tunes, index, edited)
+      and is_unlocked(change, tunes[index], locks[index]) {
     steps_saved(tunes, index, edited) <= limit
   }
 }
@@ -148,16 +188,18 @@ fn disturbance(change: Edit, tune: Tune) -> Int {
 
 // The allowed edit to one tune that saves the most steps, if any saves some. Each edit is judged by
 // pinning the whole barrel again, and a tie goes to the one least noticed.
-pub fn best_edit(tunes: Tunes, index: Size) -> Suggestion? {
-  require index < tunes.size
-  claim if result is some(best) { best.index == index and is_honest(best, tunes) }
-  claim every change: Edit { saves_at_most(tunes, index, change, result?.saves else 0) }
+pub fn best_edit(tunes: Tunes, locks: [Locks], index: Size) -> Suggestion? {
+  require index < tunes.size and locks.size == tunes.size
+  claim if result is some(best) { best.index == index and is_honest(best, tunes, locks) }
+  claim every change: Edit {
+    saves_at_most(tunes, locks, index, change, result?.saves else 0)
+  }
 
   // Every edit that would be less noticeable saves less.
   claim if result is some(best) {
     every change: Edit {
       if noticeability(change, tunes[index]) < noticeability(best.change, tunes[index]) {
-        saves_at_most(tunes, index, change, best.saves - 1)
+        saves_at_most(tunes, locks, index, change, best.saves - 1)
       }
     }
   }
@@ -167,6 +209,7 @@ pub fn best_edit(tunes: Tunes, index: Size) -> Suggestion? {
   others = tunes[..index] + tunes[index + 1..]
   var best: Suggestion? = none
   for change in all_edits(tune.size).sorted_by(change => disturbance(change, tune)) {
+    if is_barred(change, tune, locks[index]) { continue }
     edited = apply(change, tune) else continue
     if edited.all(note => note == :rest) { continue }
     if others.any(other => sounding(other) == sounding(edited)) { continue }
@@ -178,10 +221,12 @@ pub fn best_edit(tunes: Tunes, index: Size) -> Suggestion? {
 }
 
 // The best edit for each tune that has one, with the largest saving first.
-pub fn suggest(tunes: Tunes) -> List<Suggestion> {
+pub fn suggest(tunes: Tunes, locks: [Locks]) -> List<Suggestion> {
+  require locks.size == tunes.size
+
   // Every suggested edit saves the number of steps it claims.
-  claim every suggestion in result { is_honest(suggestion, tunes) }
-  claim every suggestion in result { best_edit(tunes, suggestion.index) == suggestion }
+  claim every suggestion in result { is_honest(suggestion, tunes, locks) }
+  claim every suggestion in result { best_edit(tunes, locks, suggestion.index) == suggestion }
   claim every i in 1..result.size { result[i - 1].saves >= result[i].saves }
 
   // No suggestion leaves its chime sounding the same as another.
@@ -191,18 +236,21 @@ pub fn suggest(tunes: Tunes) -> List<Suggestion> {
     }
   }
 
+  // No suggestion changes or drops a locked note, or parts two locked neighbors.
+  claim every suggestion in result { spares(suggestion.change, locks[suggestion.index]) }
+
   // Equal savings go by the list, so no tune comes twice.
   claim every i in 1..result.size {
     if result[i - 1].saves == result[i].saves { result[i - 1].index < result[i].index }
   }
 
   claim every index in 0..tunes.size {
-    if best_edit(tunes, index) is some(best) { result.has(best) }
+    if best_edit(tunes, locks, index) is some(best) { result.has(best) }
   }
 
   var suggestions = List<Suggestion>()
   for index in 0..tunes.size {
-    if best_edit(tunes, index) is some(best) { suggestions.push(best) }
+    if best_edit(tunes, locks, index) is some(best) { suggestions.push(best) }
   }
 
   suggestions.sorted_by(suggestion => -suggestion.saves)

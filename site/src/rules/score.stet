@@ -66,6 +66,12 @@ pub fn Score.tunes(self) -> Tunes {
   @chimes.map(chime => chime.notes)
 }
 
+pub fn Score.locks(self) -> List<Locks> {
+  claim result.size == @chimes.size and every i, chime in @chimes { result[i] == chime.locks }
+
+  @chimes.map(chime => chime.locks)
+}
+
 pub fn Score.index_of(self, id: Id) -> Size? { @chimes.find_where(chime => chime.id == id) }
 
 pub fn Score.is_full(self) -> Bool { @chimes.size == max_tunes }

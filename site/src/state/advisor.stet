@@ -3,35 +3,35 @@
 import worker
 import ../rules/barrel { Tunes }
 import ../rules/edits { Suggestion }
-import ../rules/locks
+import ../rules/locks { after_edit }
+import ../rules/notes { Locks }
 import ./workshop
 
-data Findings { tunes: Tunes, suggestions: List<Suggestion> }
+data Findings { tunes: Tunes, locks: List<Locks>, suggestions: List<Suggestion> }
 
 var findings: Findings? = none
 
-// A saving is only true of the tunes that it was found for, so this is none from the moment that
-// they change until the next search ends.
+// A suggestion is only true of the tunes and locks that it was found for, so this is none from the
+// moment that they change until the next search ends.
 pub live suggestions: List<Suggestion>? = if @findings is some(found)
-    and found.tunes == workshop.tunes {
+    and found.tunes == workshop.tunes
+    and found.locks == workshop.locks {
   found.suggestions
 } else {
   none
 }
 
 task search {
-  restart on workshop.tunes
+  restart on workshop.tunes, workshop.locks
 
-  tunes = workshop.tunes
-  found = await worker.run(() => edits.suggest(tunes)) else edits.suggest(tunes)
-  @findings = Findings { tunes, suggestions: found }
+  (tunes, locks) = (workshop.tunes, workshop.locks)
+  found = await worker.run(() => edits.suggest(tunes, locks)) else edits.suggest(tunes, locks)
+  @findings = Findings { tunes, locks, suggestions: found }
 }
 
 pub fn accept(suggestion: Suggestion) {
   if @suggestions?.has(suggestion) != true { return }
   chime = workshop.current.chimes[suggestion.index]
   workshop.select(chime.id)
-  workshop.update(
-    locks.after_edit(chime, suggestion.change) else panic("it was found for this tune")
-  )
+  workshop.update(after_edit(chime, suggestion.change) else panic("it was found for this tune"))
 }

@@ -30,6 +30,7 @@ pub var offered: Offer? = none
 
 pub live current = @saved.value
 pub live tunes = @current.tunes()
+pub live locks = @current.locks()
 pub live barrel = Barrel(@tunes)
 pub live fit: Fit? = @current.room.map(limit => room.fit(@barrel.size(), limit))
 pub live is_unreadable = @saved.is_unreadable or (@saved.found is none and @inherited.is_unreadable)

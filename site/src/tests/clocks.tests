@@ -30,6 +30,7 @@ pub fn enter_room(tab: BrowserTab, text: Str) {
 
 // The numbers of the notes that the editor shows as locked.
 pub fn locked_notes(tab: BrowserTab) -> List<Int> {
-  List.filled_by(tab.count(css(".lock")), at => at + 1)
+  List
+    .filled_by(tab.count(css(".lock")), at => at + 1)
     .filter(number => tab.attribute("Lock note {number}", "aria-pressed") == "true")
 }

@@ -1,6 +1,6 @@
 import test_tabs { BrowserTab, css, open_tab, wait }
 import ../state/belfry { Belfry }
-import ./clocks { daily_chimes, open_clock }
+import ./clocks { daily_chimes, locked_notes, open_clock }
 import ./listener { Listener }
 
 with test_tabs, Belfry = Listener {}
@@ -131,4 +131,43 @@ test "the same tune twice is never suggested, but can be written by hand" {
   expect barrel_size(tab) == 2 and cards(tab) == [] and tab.is_visible(no_cards)
   tab.type("Notes", "C")
   expect barrel_size(tab) == 1
+}
+
+test "a lock on the swans withdraws the cards at once, and the new ones spare it" {
+  tab = open_tab("/")
+  tab.click("Edit Feed the swans")
+  wait(1s)
+  tab.click("Lock note 5")
+  expect cards(tab) == []
+  wait(1s)
+  expect cards(tab) == [
+    "Light the lamps: Saves 4 steps: Change note 1 from G to F",
+    "Feed the swans: Saves 3 steps: Add G after note 5",
+    "Third quarter: Saves 2 steps: Change note 7 from F to E",
+    "Open the gates: Saves 1 step: Drop note 2, which is E",
+  ]
+}
+
+test "a card adds a note before a locked one, whose lock follows it, but never between two" {
+  tab = open_clock(daily_chimes([("12:00", "C D E G"), ("15:00", "C D E A")]))
+  tab.click("Lock note 4")
+  wait(1s)
+  expect cards(tab).has("Chime 1: Saves 3 steps: Add A after note 3")
+  tab.click("Apply to Chime 1")
+  expect tab.value("Notes") == "C D E A G" and locked_notes(tab) == [5]
+
+  tab.click("Undo")
+  tab.click("Lock note 3")
+  wait(1s)
+  expect cards(tab).has("Chime 1: Saves 1 step: Change note 1 from C to A")
+}
+
+test "when it's the locks that leave no cards, the sentence names them" {
+  tab = clock_of(["C D E G", "C D E A"])
+  tab.click("Lock all")
+  tab.click("Edit Chime 1")
+  tab.click("Lock all")
+  wait(1s)
+  expect cards(tab) == []
+  expect tab.is_visible(no_cards.replace(", or", ", disturbing what you’ve locked, or"))
 }

@@ -57,7 +57,11 @@ view Row(index: Size, chime: Chime) {
       if not chime.locks.is_empty() {
         <span class="locks" id="locks-{chime.id}">
           <Icon name={icons.lock}/>
-          if chime.locks.size == chime.notes.size { "All locked" } else { "{chime.locks.size} locked" }
+          if chime.locks.size == chime.notes.size {
+            "All locked"
+          } else {
+            "{chime.locks.size} locked"
+          }
         </span>
       }
     </button>

@@ -20,7 +20,9 @@ pub view Suggestions() {
       none => <p class="nothing waiting">"Trying every single-note edit…"</p>
       some(found) if found.is_empty() => <p class="nothing">
         "No single-note edit makes this barrel smaller, short of silencing a chime, "
-        "leaving it sounding the same as another, or taking it past {max_notes} notes."
+        "leaving it sounding the same as another, "
+        if workshop.locks.any(locks => not locks.is_empty()) { "disturbing what you’ve locked, " }
+        "or taking it past {max_notes} notes."
       </p>
       some(found) => <ol>
         for suggestion in found[..min(found.size, most_shown)] key suggestion.index {
