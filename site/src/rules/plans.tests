@@ -1,0 +1,84 @@
+import ./barrel { Barrel }
+import ./edits { Edit, suggest }
+import ./examples { Example }
+import ./locks { starred, with_all_locks }
+import ./notes { Note, spell }
+import ./score { Chime }
+
+fn outline(written: Score, limit: Room) -> List<(Text, Edit, Size)> {
+  make(written.tunes(), written.locks(), limit)
+    .map(line => (written.chimes[line.card.index].title(), line.card.change, line.steps))
+}
+
+expect outline(Score(), 1) == []
+expect outline(Example.castle.score(), 39) == []
+
+test "a plan stops as soon as the chimes fit" {
+  expect outline(Example.castle.score(), each(35, 38)) == [("Feed the swans", :change(4, :g), 35)]
+}
+
+test "or when every chime that has a card has been edited" {
+  expect outline(Example.castle.score(), 29) == [
+    ("Feed the swans", :change(4, :g), 35),
+    ("Open the gates", :remove(1), 34),
+    ("The hour", :remove(2), 33),
+    ("Third quarter", :remove(3), 32),
+    ("Lunch", :remove(3), 31),
+    ("Light the lamps", :remove(3), 30),
+  ]
+}
+
+test "it leaves locked chimes alone" {
+  var castle = Example.castle.score()
+  for index in [6, 7] { castle.update(with_all_locks(castle.chimes[index], true)) }
+  expect outline(castle, 35)
+    == [("Third quarter", :change(6, :e), 37), ("Open the gates", :change(0, :g), 35)]
+}
+
+// With so few kinds of note, tunes overlap, and are often an edit away from sounding the same.
+type Few = Note where it is :rest | :c | :d | :e
+type Marked = List<(Few, Bool)> where it.size <= 5
+type Clock = List<Marked> where it.size <= 4
+type Tight = Int where 1 <= it <= 8
+
+fn score_of(clock: Clock) -> Score {
+  var written = Score()
+  for marked in clock {
+    id = written.add("", 0) else panic("there's room")
+    words = marked.map(((note, is_locked)) => note.letter + if is_locked { "*" } else { "" })
+    written.update(Chime { ..starred(words.join(" ")), id })
+  }
+
+  written
+}
+
+fn size_of(written: Score) -> Size { Barrel(written.tunes()).size() }
+
+test "a plan is what someone would get by applying the cards by hand" (clock: Clock, limit: Tight) {
+  written = score_of(clock)
+  var by_hand = copy written, taken = List<(Suggestion, Size)>()
+  while size_of(by_hand) > limit {
+    cards = suggest(by_hand.tunes(), by_hand.locks())
+    card = cards.first_where(card => taken.all(done => done.0.index != card.index)) else break
+    by_hand.update(after_edit(by_hand.chimes[card.index], card.change) else panic("it applies"))
+    taken.push((card, size_of(by_hand)))
+  }
+
+  lines = make(written.tunes(), written.locks(), limit)
+  expect lines.map(line => (line.card, line.steps)) == taken
+  expect applied(written, lines.map(line => line.card)) == by_hand
+}
+
+fn as_heard(chime: Chime) -> Text { spell(chime.notes).replace("-", " ").trim() }
+
+test "applying it keeps the locked notes, and keeps the chimes apart" (clock: Clock, limit: Tight) {
+  written = score_of(clock)
+  after = applied(written, make(written.tunes(), written.locks(), limit).map(line => line.card))
+  for index, was in written.chimes {
+    now = after.chimes[index]
+    expect now.locks.map(at => now.notes[at]) == was.locks.map(at => was.notes[at])
+    if now != was {
+      expect after.chimes.count(other => as_heard(other) == as_heard(now)) == 1
+    }
+  }
+}
