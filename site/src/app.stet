@@ -7,6 +7,7 @@ import ./views/barrel_panel { BarrelPanel }
 import ./views/chart { Chart }
 import ./views/chime_list { ChimeList }
 import ./views/editor { Editor }
+import ./views/plan { Plan }
 import ./views/stage { Stage }
 import ./views/suggestions { Suggestions }
 import ./views/toolbar { Toolbar }
@@ -53,6 +54,7 @@ view Page() {
         <BarrelPanel/>
       </div>
       <Suggestions/>
+      <Plan/>
       <Chart/>
     </main>
     <toasts.ToastList/>

@@ -1,15 +1,21 @@
 // Searches for edits that would save room. That pins the barrel some thousands of times, and can
-// take a second for ten long chimes, so it's done in a worker.
+// take a second for ten long chimes, or several for a plan, so it's done in workers.
 import worker
 import ../rules/barrel { Tunes }
 import ../rules/edits { Suggestion }
-import ../rules/locks { after_edit }
 import ../rules/notes { Locks }
+import ../rules/plans { Line }
+import ../rules/room { Room }
 import ./workshop
 
 data Findings { tunes: Tunes, locks: List<Locks>, suggestions: List<Suggestion> }
 
+// All that a plan depends on.
+data Problem { tunes: Tunes, locks: List<Locks>, limit: Room }
+data Planned { problem: Problem, lines: List<Line> }
+
 var findings: Findings? = none
+var planned: Planned? = none
 
 // A suggestion is only true of the tunes and locks that it was found for, so this is none from the
 // moment that they change until the next search ends.
@@ -17,6 +23,21 @@ pub live suggestions: List<Suggestion>? = if @findings is some(found)
     and found.tunes == workshop.tunes
     and found.locks == workshop.locks {
   found.suggestions
+} else {
+  none
+}
+
+// There's only something to plan for while the chimes are over.
+live problem: Problem? = if workshop.current.room is some(limit)
+    and workshop.fit is some(:over(_)) {
+  Problem { tunes: workshop.tunes, locks: workshop.locks, limit }
+} else {
+  none
+}
+
+// Like the suggestions, this is none from the moment that it's out of date.
+pub live plan: List<Line>? = if @planned is some(made) and made.problem == @problem {
+  made.lines
 } else {
   none
 }
@@ -29,9 +50,23 @@ task search {
   @findings = Findings { tunes, locks, suggestions: found }
 }
 
+task make_plan {
+  restart on @problem
+
+  asked = @problem else return
+  lines = await worker.run(() => solve(asked)) else solve(asked)
+  @planned = Planned { problem: asked, lines }
+}
+
+fn solve(asked: Problem) -> List<Line> { plans.make(asked.tunes, asked.locks, asked.limit) }
+
 pub fn accept(suggestion: Suggestion) {
   if @suggestions?.has(suggestion) != true { return }
-  chime = workshop.current.chimes[suggestion.index]
-  workshop.select(chime.id)
-  workshop.update(after_edit(chime, suggestion.change) else panic("it was found for this tune"))
+  workshop.select(workshop.current.chimes[suggestion.index].id)
+  workshop.apply([suggestion])
+}
+
+pub fn accept_plan() {
+  lines = @plan else return
+  workshop.apply(lines.map(line => line.card))
 }

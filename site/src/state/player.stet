@@ -1,9 +1,9 @@
 // Runs a performance, a frame at a time, and rings the bells that it strikes.
 import ../rules/day { Minute }
 import ../rules/edits { Suggestion }
-import ../rules/locks
 import ../rules/notes { Note }
 import ../rules/performance { Performance, Pose, Stance }
+import ../rules/plans
 import ../rules/score { Chime, Id, minutes_a_day }
 import ../rules/sharing
 import ./belfry { Belfry }
@@ -105,12 +105,12 @@ pub fn play_chime(id: Id) {
   begin(:solo, performance.solo(workshop.current, @resting, index))
 }
 
-pub fn try_out(suggestion: Suggestion) {
-  var edited = copy workshop.current
-  edited.update(locks.after_edit(edited.chimes[suggestion.index], suggestion.change) else return)
+// Rings the last card's chime, on the barrel that all the cards would give.
+pub fn try_out(cards: [Suggestion]) {
+  last = cards.last() else return
   Belfry.wake()
   stop()
-  begin(:trial, performance.solo(edited, @resting, suggestion.index))
+  begin(:trial, performance.solo(plans.applied(workshop.current, cards), @resting, last.index))
 }
 
 // Sounds a bell straight away, without the barrel.

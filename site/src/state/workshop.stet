@@ -3,7 +3,9 @@ import storage
 import extra/undo
 import widgets/toasts
 import ../rules/barrel { Barrel }
+import ../rules/edits { Suggestion }
 import ../rules/examples { Example }
+import ../rules/plans
 import ../rules/room { Fit, Room }
 import ../rules/score { Chime, Id, Score }
 
@@ -72,6 +74,9 @@ pub fn remove(id: Id) {
   next.remove(id)
   replace_all(next)
 }
+
+// However many cards there are, this is one step to undo.
+pub fn apply(cards: [Suggestion]) { replace_all(plans.applied(@current, cards)) }
 
 pub fn set_room(limit: Room?) {
   var next = copy @current

@@ -37,3 +37,23 @@ test "a damaged link is explained" {
   expect tab.is_visible("That link is damaged, so your chimes were left alone.")
   expect tab.is_visible("8 of 10")
 }
+
+// The last build without a room or locks wrote these.
+const earlier_save = `{"chimes":[{"id":0,"name":"Lunch","notes":["c","d","e","g"],"repeat":"daily",`
+  + `"time":720,"origin":7},{"id":3,"name":"Swans","notes":["c","rest","a"],"repeat":"half_past",`
+  + `"time":720,"origin":0}]}`
+
+const earlier_link =
+  "/#clock=eyJjaGltZXMiOlt7ImlkIjowLCJuYW1lIjoiTHVuY2giLCJub3RlcyI6WyJjIiwiZCIsIm"
+    + "UiLCJnIl0sInJlcGVhdCI6ImRhaWx5IiwidGltZSI6NzIwLCJvcmlnaW4iOjd9LHsiaWQiOjMsIm5hbWUiOiJTd2FucyI"
+    + "sIm5vdGVzIjpbImMiLCJyZXN0IiwiYSJdLCJyZXBlYXQiOiJoYWxmX3Bhc3QiLCJ0aW1lIjo3MjAsIm9yaWdpbiI6MH1d"
+    + "fQ"
+
+test "an earlier link or save opens with all its chimes, no limit and no locks" {
+  is_link = each(true, false)
+  tab = open_tab(if is_link { earlier_link } else { "/" })
+  if not is_link { tab.store(:unsent, "chimes", earlier_save) }
+  tab.reload()
+  expect tab.texts(css(".chimes strong")) == ["Lunch", "Swans"] and tab.value("Notes") == "C D E G"
+  expect tab.value("Room, in steps") == "" and tab.count(css(".chimes .locks")) == 0
+}

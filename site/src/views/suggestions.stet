@@ -9,7 +9,7 @@ const most_shown = 4
 
 pub view Suggestions() {
   if workshop.barrel.size() == 0 { return }
-  <section class="panel suggestions" aria-label="Suggestions" tabindex="-1">
+  <section class="panel suggestions" id="suggestions" aria-label="Suggestions" tabindex="-1">
     <header>
       <h2>"One note from a smaller barrel"</h2>
       <p class="muted">
@@ -50,7 +50,7 @@ view Card(suggestion: Suggestion) {
       <button
         class="small ghost"
         aria-label="Hear the edit to {chime.title()}"
-        on.click={player.try_out(suggestion)}
+        on.click={player.try_out([suggestion])}
       >
         "Hear it"
       </button>
@@ -66,7 +66,7 @@ view Card(suggestion: Suggestion) {
 }
 
 // The tune's letters, with the one that goes struck out and the one that comes picked out.
-view Difference(change: Edit, tune: Tune) {
+pub view Difference(change: Edit, tune: Tune) {
   <p class="difference" aria-hidden="true">
     for at in 0..=tune.size {
       is_here = at == change.position()
@@ -81,7 +81,7 @@ view Difference(change: Edit, tune: Tune) {
   </p>
 }
 
-fn describe(change: Edit, tune: Tune) -> Text {
+pub fn describe(change: Edit, tune: Tune) -> Text {
   match change {
     :change(at, note) => "Change note {at + 1} from {name(tune[at])} to {name(note)}"
     :remove(at) => "Drop note {at + 1}, which is {name(tune[at])}"

@@ -49,7 +49,7 @@ view Question(offer: Offer) {
 
   <dialog.AlertDialog class="confirm" aria-label={question} on.close={workshop.decline_offer()}>
     <h2>{question}</h2>
-    <p>"They’ll take the place of the ones that you’ve written."</p>
+    <p>"They’ll take the place of the ones that you’ve written, and of any room and locks."</p>
     <div class="confirm-buttons">
       <button on.click={workshop.decline_offer()}>"Keep mine"</button>
       <button class="primary" on.click={workshop.accept_offer()}>"Open them"</button>
