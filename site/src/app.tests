@@ -58,7 +58,7 @@ test "the chart writes each chime under its steps, and goes on past the seam" {
   lunch = ".tune.color-5"
   expect tab.texts(css(".tune.color-5 .letter")).join(" ") == "E F D G G A B C'"
   expect tab.attribute(css(lunch), "data-tip") == "Lunch, from step 9"
-  expect tab.attribute(css(lunch), "transform") == "translate({9 * 26} {56 + 2 * 28})"
+  expect tab.attribute(css(lunch), "transform") == "translate({8 * 26 + 1} {60 + 2 * 48 + 12})"
   tab.click(css(lunch))
   expect tab.value("Name") == "Lunch"
 }

@@ -5,11 +5,14 @@ import ../state/player
 import ../state/workshop
 
 const step_width = 26
-const row_height = 28
-const rows_top = 56
+const row_height = 48
+const rows_top = 60
 
-// There's room to the left of the first step for a start mark.
-fn left_of(column: Int) -> Int { (column + 1) * step_width }
+// A chime's bar is in the middle of its row. On a phone, its label goes in the gap above.
+const bar_height = 23
+const bar_top = (row_height - bar_height) / 2
+
+fn left_of(column: Int) -> Int { column * step_width + 1 }
 
 fn middle_of(column: Int) -> Int { left_of(column) + step_width / 2 }
 
@@ -19,7 +22,7 @@ pub view Chart() {
 
   // The chart goes on past the seam for as long as any chime does.
   live columns = max(@arcs.map(arc => arc.start + arc.length).max() else 0, @size)
-  live width = left_of(@columns) + 8
+  live width = left_of(@columns) + 1
   live height = rows_top + @arcs.size * row_height
 
   if @size == 0 { return }
@@ -29,21 +32,41 @@ pub view Chart() {
       <p class="muted">"Each column is one step. Chimes that share a column share its pin."</p>
     </header>
     <div class="scroller" tabindex="0" role="group" aria-label="Pinning chart">
-      <svg
-        class="chart"
-        viewBox="0 0 {@width} {@height}"
-        style.min-width="{@width * 3 / 4}px"
-        style.max-width="{@width * 5 / 4}px"
-        role="img"
-        aria-label="The barrel reads {notes.spell(workshop.barrel.pins)}"
-      >
-        <Pins columns={@columns} height={@height}/>
-        for row, arc in @arcs {
-          <ChimeRow arc={arc} top={rows_top + row * row_height}/>
-        }
-      </svg>
+      <div class="sheet">
+        <Labels arcs={@arcs}/>
+        <svg
+          class="chart"
+          viewBox="0 0 {@width} {@height}"
+          style.min-width="{@width * 3 / 4}px"
+          style.max-width="{@width * 5 / 4}px"
+          role="img"
+          aria-label="The barrel reads {notes.spell(workshop.barrel.pins)}"
+        >
+          <Pins columns={@columns} height={@height}/>
+          for row, arc in @arcs {
+            <ChimeRow arc={arc} top={rows_top + row * row_height + bar_top}/>
+          }
+        </svg>
+      </div>
     </div>
   </section>
+}
+
+// The labels stay in view as the chart scrolls, and keep their size as it's scaled.
+view Labels(arcs: List<Arc>) {
+  <div class="labels">
+    <div style.flex-grow={rows_top}></div>
+    <ol style.flex-grow={arcs.size * row_height}>
+      for arc in arcs {
+        chime = workshop.current.chimes.get(arc.index) else continue
+        <li class="color-{chime.id}">
+          <span class="mark">"{arc.index + 1}"</span>
+          <strong>{chime.title()}</strong>
+          <small>"from step {arc.start + 1}"</small>
+        </li>
+      }
+    </ol>
+  </div>
 }
 
 view Pins(columns: Size, height: Int) {
@@ -83,13 +106,11 @@ view ChimeRow(arc: Arc, top: Int) {
     data-tip="{chime.title()}, from step {arc.start + 1}"
     on.click={workshop.select(chime.id)}
   >
-    <rect class="bar" width={arc.length * step_width} height="23" rx="5"/>
-    <circle cx="-13" cy="11.5" r="9.5"/>
-    <text class="start" x="-13" y="12">"{arc.index + 1}"</text>
+    <rect class="bar" width={arc.length * step_width} height={bar_height} rx="5"/>
     for at, note in chime.notes key at {
       is_now = player.note_of(chime.id) == at
       if is_now {
-        <rect class="playhead" x={at * step_width} width={step_width} height="23" rx="5"/>
+        <rect class="playhead" x={at * step_width} width={step_width} height={bar_height} rx="5"/>
       }
       <text class="letter" class.now={is_now} x={at * step_width + step_width / 2} y="12">
         {note.letter}
