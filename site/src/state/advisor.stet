@@ -27,6 +27,9 @@ pub live suggestions: List<Suggestion>? = if @findings is some(found)
   none
 }
 
+// Whether the last search to end found nothing, even if another has begun.
+pub live found_nothing = @findings?.suggestions.is_empty() else false
+
 // There's only something to plan for while the chimes are over.
 live problem: Problem? = if workshop.current.room is some(limit)
     and workshop.fit is some(:over(_)) {

@@ -171,3 +171,11 @@ test "when it's the locks that leave no cards, the sentence names them" {
   expect cards(tab) == []
   expect tab.is_visible(no_cards.replace(", or", ", disturbing what you’ve locked, or"))
 }
+
+test "with nothing to offer the panel is short, and stays so while it searches again" {
+  tab = clock_of(["C", "D"])
+  tab.resize(1280, 900)
+  expect tab.is_visible(no_cards) and tab.bounding_box(css(".suggestions")).height < 130.0
+  tab.click("E at note 1")
+  expect tab.count(css(".waiting")) == 1 and tab.bounding_box(css(".suggestions")).height < 130.0
+}

@@ -1,6 +1,9 @@
+/* Room is kept for cards during a search, unless the last one found none. */
 .suggestions { min-height: 14.5rem; outline: none }
+.suggestions.bare { min-height: 0 }
 header p { font-size: 0.85rem }
 .nothing { margin: auto; color: var(--faint); text-align: center }
+.bare .nothing { margin: 0; text-align: start }
 
 /* Most searches end before this shows, so typing doesn't make it flicker. */
 .waiting { animation: appear 0.2s 0.25s backwards }
