@@ -4,6 +4,7 @@ import test_tabs { BrowserTab, css, open_tab, wait }
 import ../rules/notes { Note }
 import ../rules/score { Chime, Score }
 import ../state/belfry { Belfry }
+import ./clocks { enter_room }
 import ./listener { Listener, heard }
 
 with test_tabs, Belfry = Listener {}
@@ -32,6 +33,17 @@ test "the fullest clock gets its suggestions, and fits a phone while it plays" {
   expect not tab.overflows_horizontally(css(".caption"))
 }
 
+test "so does its plan" {
+  set_time_limit(240s)
+  tab = open_fullest_clock()
+  tab.resize(360, 740)
+  tab.click("Lock note 16")
+  enter_room(tab, "1")
+  wait(1s)
+  expect tab.count(css(".plan li")) == 10
+  expect not tab.overflows_horizontally(css("html, .plan li, .chimes li"))
+}
+
 test "a barrel of one step goes round once for each note" {
   tab = open_tab("/")
   tab.click("Start from")
@@ -51,4 +63,13 @@ test "pressing things at random breaks nothing" {
   tab.set_frame_rate(4)
   tab.click("Play the day")
   tab.run_random_steps(150)
+}
+
+test "nor does it while the chimes are over their room" {
+  set_time_limit(240s)
+  tab = open_tab("/")
+  tab.click("Lock all")
+  enter_room(tab, "20")
+  wait(1s)
+  tab.run_random_steps(100)
 }

@@ -20,6 +20,7 @@ strong { overflow-wrap: anywhere }
 footer { display: flex; flex-wrap: wrap; align-items: center; justify-content: space-between; gap: 0.5rem 1rem }
 
 @media (max-width: 48rem) {
-  li { grid-template-columns: auto minmax(0, 1fr) auto auto }
-  .edit { grid-area: 2 / 1 / auto / -1; margin-bottom: 0.3rem }
+  li { grid-template-columns: auto minmax(0, 1fr) auto }
+  .edit { grid-area: 2 / 1 / auto / 3; margin-bottom: 0.3rem }
+  li button { grid-area: 2 / 3; align-self: end; justify-self: end }
 }
