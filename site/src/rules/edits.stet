@@ -12,11 +12,11 @@ pub fn Edit.position(self) -> Size {
 
 // Where the edit leaves the note that was at this place. It's none if that note is changed or
 // dropped.
-pub fn Edit.new_place(self, was: Size) -> Size? {
+pub fn Edit.new_place(self, was: Size) -> Int? {
   match self {
     :change(at, _) => if was == at { none } else { was }
     :remove(at) => if was == at { none } else if was < at { was } else { was - 1 }
-    :insert(at, _) => if was < at { was } else { was + 1 }
+    :insert(at, _) => if was < at { was } else { Int(was) + 1 }
   }
 }
 
@@ -250,6 +250,11 @@ pub fn suggest(tunes: Tunes, locks: [Locks]) -> List<Suggestion> {
 
   var suggestions = List<Suggestion>()
   for index in 0..tunes.size {
+    invariant every later, suggestion in suggestions {
+      suggestion.index < index
+        and every earlier in 0..later { suggestions[earlier].index < suggestion.index }
+    }
+
     if best_edit(tunes, locks, index) is some(best) { suggestions.push(best) }
   }
 

@@ -84,6 +84,9 @@ pub fn make(tunes: Tunes, locks: [Locks], limit: Room) -> List<Line> {
 
   var lines = List<Line>(), now: Tunes = copy tunes
   while steps_needed(now) > limit {
+    invariant follows_the_cards(lines, tunes, locks, limit)
+    invariant now == tunes_after(tunes, lines, lines.size) and now.size == tunes.size
+
     card = next_card(now, locks, lines) else break
     now = replaced(now, card.index, card.edited)
     lines.push(Line { card, tunes: now, steps: steps_needed(now) })
@@ -110,7 +113,17 @@ pub fn applied(score: Score, cards: [Suggestion]) -> Score {
   }
 
   var changed = copy score
-  for card in cards {
+  for done, card in cards {
+    invariant changed.chimes.size == score.chimes.size and changed.room == score.room
+    invariant every index, chime in score.chimes { changed.chimes[index].id == chime.id }
+    invariant every made in cards[..done] {
+      after_edit(score.chimes[made.index], made.change) == changed.chimes[made.index]
+    }
+
+    invariant every index, chime in score.chimes {
+      changed.chimes[index] == chime or any made in cards[..done] { made.index == index }
+    }
+
     changed.update(after_edit(score.chimes[card.index], card.change) else panic("it applies"))
   }
 
@@ -123,17 +136,49 @@ pub proof fn keeps_its_promises(
   limit: Room,
   lines: [Line],
   count: Size,
+  cards: [Suggestion],
   after: Score,
 ) {
   require make(score.tunes(), score.locks(), limit) == lines and 1 <= count <= lines.size
-  require applied(score, lines[..count].map(line => line.card)) == after
+  require cards == lines[..count].map(line => line.card) and applied(score, cards) == after
   claim steps_needed(after.tunes()) == lines[count - 1].steps
-  claim every later in 0..count { not is_edited(lines[later].card.index, lines, later) }
-  claim every line in lines[..count] {
-    spares(line.card.change, score.chimes[line.card.index].locks)
-      and every index, other in after.chimes {
-        index == line.card.index
-          or sounding(other.notes) != sounding(after.chimes[line.card.index].notes)
+  claim every later, card in cards {
+    every earlier in 0..later { cards[earlier].index != card.index }
+  }
+
+  claim every card in cards { spares(card.change, score.chimes[card.index].locks) }
+  claim every card in cards {
+    every index, other in after.chimes {
+      index == card.index or sounding(other.notes) != sounding(after.chimes[card.index].notes)
+    }
+  }
+
+  edits_add_up(lines, score.tunes(), score.locks(), limit, count)
+  prove every at in 0..count { cards[at] == lines[at].card }
+  prove every index, chime in after.chimes { chime.notes == lines[count - 1].tunes[index] }
+  prove after.tunes() == lines[count - 1].tunes
+}
+
+// No line undoes what an earlier one did, or finds its own tune changed.
+proof fn edits_add_up(lines: [Line], tunes: Tunes, locks: [Locks], limit: Room, count: Size) {
+  require follows_the_cards(lines, tunes, locks, limit)
+    and count <= lines.size
+    and locks.size == tunes.size
+  decreases count
+
+  spec now = tunes_after(tunes, lines, count)
+  claim now.size == tunes.size
+  claim every index, tune in tunes { now[index] == tune or is_edited(index, lines, count) }
+  claim every at in 0..count {
+    card = lines[at].card
+    card.index < tunes.size
+      and edits.apply(card.change, tunes[card.index]) == card.edited
+      and now[card.index] == card.edited
+      and spares(card.change, locks[card.index])
+      and every index, other in now {
+        index == card.index or sounding(other) != sounding(card.edited)
       }
   }
+
+  if count > 0 { edits_add_up(lines, tunes, locks, limit, count - 1) }
 }

@@ -9,7 +9,13 @@ const most_shown = 4
 
 pub view Suggestions() {
   if workshop.barrel.size() == 0 { return }
-  <section class="panel suggestions" class.bare={advisor.found_nothing} id="suggestions" aria-label="Suggestions" tabindex="-1">
+  <section
+    class="panel suggestions"
+    class.bare={advisor.found_nothing}
+    id="suggestions"
+    aria-label="Suggestions"
+    tabindex="-1"
+  >
     <header>
       <h2>"One note from a smaller barrel"</h2>
       <p class="muted">
