@@ -21,6 +21,6 @@ footer { display: flex; flex-wrap: wrap; align-items: center; justify-content: s
 
 @media (max-width: 48rem) {
   li { grid-template-columns: auto minmax(0, 1fr) auto }
-  .edit { grid-area: 2 / 1 / auto / 3; margin-bottom: 0.3rem }
+  .edit { grid-area: 2 / 1 / auto / -1; margin: 0 4.5rem 0.3rem 0 }
   li button { grid-area: 2 / 3; align-self: end; justify-self: end }
 }
