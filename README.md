@@ -17,7 +17,8 @@ It's written in Stet, whose pages are experimental. It has only been tried in Ch
 - **Play the day** runs from dawn to dawn. Drag the slider, or press a mark above it, to skip about.
 - **Write a chime** on the grid, or type it as in `C E G - C'`, where `-` is a rest. It can have
   sixteen notes on eight bells, and rings once a day or at one of the quarters of each hour.
-- **Read the barrel** end on, or unrolled at the foot of the page. A chime's number is its start mark.
+- **Read the barrel** end on, where a chime's number is its start mark, or unrolled at the foot of
+  the page.
 - **Shrink it** with a suggestion, which you can hear before you apply it.
 - **Enter your room** beside the barrel. If the chimes are over it, the page offers a plan to fit.
 - **Lock the notes** that you want spared, with the padlocks above the grid.
@@ -72,10 +73,20 @@ The barrel and the suggestions (barrel.stet, edits.stet):
 - A tune that's contained in another takes no extra room, wherever it's listed.
 - Every suggestion is one note away from its tune, and saves exactly the steps that it claims.
 - No suggestion silences its chime, leaves it sounding the same as another, or takes it past sixteen
-  notes. Any other edit is allowed.
+  notes. None changes or drops a locked note, parts two locked neighbors, or is for a wholly locked
+  chime. Any other edit is allowed.
 - No allowed edit to that tune saves more, or saves as much and is less noticeable. A tune goes
   without a suggestion only if no allowed edit saves anything. The largest savings come first, and
   equal ones go by the list.
+
+The room, and the plan to fit it (room.stet, plans.stet):
+
+- The steps that are spare or over are the difference between the barrel and the room.
+- Each line of a plan is the card that then comes first among the chimes that it hasn't edited. It
+  stops as soon as the chimes fit, and otherwise only when there's no such card.
+- Applying a plan, or just its first lines, gives exactly the steps that were promised. It edits each
+  chime at most once, leaves no edited chime sounding the same as another, changes or drops no locked
+  note, and parts no locked neighbors. The other chimes and the room stay as they were.
 
 The plan of a performance (day.stet, performance.stet):
 
@@ -91,18 +102,26 @@ The timeline (marks.stet):
 
 - Two once-a-day marks that are under two hours apart on the timeline are given different rows.
 
-Editing (score.stet, notes.stet):
+Editing (score.stet, notes.stet, locks.stet):
 
-- Adding, changing or removing a chime leaves the others as they were, and adding is refused only
-  when there are ten. Setting or clearing a note changes no other, except that clearing a tune's
-  last step drops the rests that led up to it.
+- Adding, changing or removing a chime leaves the others and the room as they were, and adding is
+  refused only when there are ten. Setting or clearing a note changes no other, except that clearing
+  a tune's last step drops the rests that led up to it.
+- Locking or unlocking a note changes no other lock, and no note. When a note is added, dropped or
+  changed, the other notes that remain keep their locks, and the new or changed one has none. Typing
+  keeps just the locks at the shared beginning, and then at the shared end.
 
 The proofs stop at those plain functions, and are about calls that return. Only the pinning of the
 barrel is also proved never to panic or hang. No proof covers state/ or views/, so the rest is only
 tested:
 
-- That the page shows those answers: the ring, the chart, the totals, the counts of shared notes and
-  the suggestions' cards, which are withdrawn as soon as a tune changes.
+- That the page shows those answers: the ring, the chart, the totals, the counts of shared notes,
+  the locks, the cards and the plan. The cards are withdrawn as soon as a tune or a lock changes, and
+  so is the plan, or when the room does.
+- That the chart's labels can be read at 390, 800 and 1280 pixels, however it's scrolled, and that
+  the keyboard and a finger reach the locks.
+- That the page goes on while a plan is worked out. test/fullest.mjs plays and edits ten full chimes
+  in the built site meanwhile. Their plan takes about a second and a half.
 - That the player follows the plan, and keeps its place through a pause, a change or a chime that's
   rung alone. The proofs take two chimes to be the same if they have the same id and origin. That
   the page gives each new chime a fresh origin is only tested.
@@ -119,8 +138,8 @@ tested:
 - Mute, in the same recordings. Every sample is zero from a tenth of a second after it until a bell
   is struck unmuted, even if the browser held the sound back meanwhile. That bell is within 2% of
   its usual loudness.
-- Reading typed notes, saving, Undo and links. test/crash.mjs kills Chromium a few seconds after a
-  change, and finds the change when it's reopened.
+- Reading typed notes and a typed room, saving, Undo and links. test/crash.mjs kills Chromium a few
+  seconds after a change, and finds the change when it's reopened.
 
 Saved chimes and links are checked each time that they're read, and refused if they break a limit.
 The page says so in either case.
@@ -135,6 +154,11 @@ No test judges whether the bells sound good, or uses a real sound device.
 - An edit changes, adds or drops one note. Each chime offers its best allowed one, and the best four
   of those are shown. A tie goes to the edit that's least noticeable: the smallest move in pitch,
   then a change to or from a rest, then a dropped note, then an added one. Savings don't add up.
+- A refused room is put back in its field. A room or a lock, like any change, starts over the chime
+  that's ringing.
+- Clearing a tune's last note on the grid is a change by hand, so the rests that led up to it go
+  even if they're locked.
+- A line of a plan is heard on the barrel that the plan has reached by that line.
 - Hourly chimes are quiet from 20:00 to 08:00, and are hurried after their first ringing, so that
   the castle's day takes under two minutes. After a change or a skip, each has its slow ringing
   again. Chimes that are due together ring in the list's order.
@@ -153,7 +177,9 @@ No test judges whether the bells sound good, or uses a real sound device.
 
 Tunes that lie inside others are set aside. What's left is a traveling salesman's round trip, where
 the distance from one tune to the next is the number of its notes that the next can't supply, and
-route.stet solves that exactly. Suggestions solve it again for every possible edit, in a worker.
+route.stet solves that exactly. Suggestions solve it again for every possible edit, in a worker, and
+a plan does that for each of its lines, in another. If the browser can't load a worker, the page does
+the work itself, and pauses for it.
 
 In site/src, rules/ has the plain functions and their proofs, state/ has the page's vars, views/
 draws them, and tests/ uses the page as a person would.
@@ -161,8 +187,10 @@ draws them, and tests/ uses the page as a person would.
 The page uses Stet's look, icons, menus, dialog, toasts, tooltips, shortcuts and extra/undo. It
 leaves these parts:
 
-- extra/data_table, since the note grid and the chart are pictures of music, with no records to sort.
+- extra/data_table, since the note grid and the chart are pictures of music, with no records to sort,
+  and a plan is a list whose order can't change.
 - extra/sortable, since the page chooses the order round the barrel.
 - extra/zoomable, since the chart only needs to scroll sideways.
+- widgets/list_keys, since each lock is an ordinary button with its own Tab stop.
 - `dialog.confirm`, which declines by itself when a link is pasted into an open tab. The page asks
   with an `AlertDialog` instead.
