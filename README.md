@@ -22,6 +22,7 @@ It's written in Stet, whose pages are experimental. It has only been tried in Ch
 - **Shrink it** with a suggestion, which you can hear before you apply it.
 - **Enter your room** beside the barrel. If the chimes are over it, the page offers a plan to fit.
 - **Lock the notes** that you want spared, with the padlocks above the grid.
+- **Copy pinning sheet,** by the unrolled chart, gives each bell's steps as text for the bench.
 - Your chimes are saved in the browser, and **Copy link** shares them. Undo goes back 200 steps. A
   link or an example asks before it replaces chimes of your own.
 
@@ -61,6 +62,14 @@ It's written in Stet, whose pages are experimental. It has only been tried in Ch
 - **Setting the room or a lock is a change like any other.** It's saved, undone, carried by a link,
   and asked about before it's replaced. The examples, and earlier saves and links, have neither.
 - **Each row of the unrolled chart shows its chime's name and first step,** without hovering.
+- **The chart and the note grid show when there's more to the side.**
+- **The pinning sheet** gives the barrel's steps, then each bell's pins from C up to C', then the
+  number, name, start and length of each chime that has notes. Steps count from 1. The page says
+  that it was copied, or that the browser refused, or why there's no sheet.
+- **With no limit the sheet is the chart's barrel, and with a room it has exactly that many steps.**
+  Those that the chimes don't need are blank, at the end. All else goes by the smallest barrel.
+- **Copying a sheet** changes nothing that's saved, adds nothing to Undo, and doesn't interrupt the
+  day.
 
 ## The rules that it keeps
 
@@ -148,6 +157,13 @@ No test judges whether the bells sound good, or uses a real sound device.
 
 ## Where the brief was silent
 
+- **A sheet always plays every chime, so it isn't always the chart.** Blank steps at the end would
+  break a chime that crosses the seam, as two of the castle's do. Then the chimes are laid out afresh
+  in the fewest steps that keep them off the seam, and the page says that the sheet differs from the
+  chart. If the room is too small for that, they go all the way round it, with no step to spare.
+- **Chimes that fit may still have no sheet,** if no barrel of exactly that size can play them.
+  `C G C G C` has a sheet for 2 steps, for 4, and for 5 or more, but none for 3.
+- A name is on one line of the sheet, with each run of spaces as one, as the list shows it.
 - A rest takes a step like any note, and has no pin.
 - A tune may be longer than the barrel, which then goes round more than once. `C G C G C` needs two
   steps.
