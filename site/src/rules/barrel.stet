@@ -1,4 +1,5 @@
 // Pins tunes on the smallest barrel that can play them all.
+part sized
 part proofs/barrel
 part proofs/smallest
 
@@ -6,7 +7,8 @@ import ./notes { Note, Tune }
 import ./overlap { are_hosts, find_inside, gap, hosts_among, is_inside }
 import ./route { Gaps, Visit }
 
-pub const max_tunes = route.max_stops
+// A trip may need one stop for the seam.
+pub const max_tunes = route.max_stops - 1
 
 pub type Tunes = List<Tune> where it.size <= max_tunes
 
@@ -35,6 +37,11 @@ pub fn Barrel.new(tunes: Tunes) -> Barrel {
   trip = route.shortest_trip(gaps_between(hosts))
   pins = pins_along(trip, hosts)
   proof hosts_play(pins, trip, hosts)
+  marked(pins, tunes, trip, hosts)
+}
+
+// Gives each tune its start mark, on pins that play the hosts where the trip has them.
+fn marked(take pins: List<Note>, tunes: Tunes, trip: [Visit], hosts: [Tune]) -> Barrel {
   var starts = List<Size>()
   for tune in tunes {
     // The tune is inside some host, and the trip visits them all.

@@ -32,8 +32,7 @@ type FewTunes = List<ShortTune> where it.size <= 4
 
 fn widened(few: FewTunes) -> Tunes { few.map(notes => notes.map(note => note)) }
 
-fn expect_exact(tunes: Tunes) {
-  barrel = Barrel(tunes)
+fn expect_exact(tunes: Tunes, barrel: Barrel) {
   for i, notes in tunes {
     var step = barrel.starts[i]
     for note in notes {
@@ -44,8 +43,8 @@ fn expect_exact(tunes: Tunes) {
 }
 
 test "every tune reads back from its start mark" (tunes: Tunes, few: FewTunes) {
-  expect_exact(tunes)
-  expect_exact(widened(few))
+  expect_exact(tunes, Barrel(tunes))
+  expect_exact(widened(few), Barrel(widened(few)))
 }
 
 // Tries every way of filling the rest of a barrel, with no notion of overlaps or of an order.
@@ -72,4 +71,36 @@ test "part of a tune takes no room, wherever it's listed" (few: FewTunes) {
   part = whole[Sim.below(end + 1)..end].list()
   tunes.insert(Sim.below(tunes.size + 1), part)
   expect Barrel(tunes).size() == size
+}
+
+fn pins_on(size: Size, spelled: [Str]) -> Text? {
+  Barrel.with_size(spelled.map(tune), size).map(barrel => spell(barrel.pins))
+}
+
+expect pins_on(2, []) == "- -"
+expect pins_on(4, ["C D E", "F G"]) is none
+
+test "a larger barrel is the smallest one and then blanks, if that plays" {
+  expect pins_on(5, ["C D E F", "E F G C"]) == "E F G C D"
+  expect pins_on(7, ["C D E", "F G"]) == "F G C D E - -"
+
+  // The rest that crossed the seam is read from a blank step.
+  expect pins_on(4, ["- C -"]) == "- C - -"
+}
+
+test "tunes are moved off the seam before blanks are put there" {
+  expect pins_on(8, ["C D E F", "E F G C"]) == "C D E F G C - -"
+  expect pins_on(6, ["C G C G C"]) == "C G C G C -"
+}
+
+test "a barrel of any size plays every tune" (tunes: Tunes, few: FewTunes, extra: u8) {
+  for written in [tunes, widened(few)] {
+    size = steps_needed(written) + extra % 20
+    if Barrel.with_size(written, size) is some(barrel) {
+      expect barrel.size() == size
+      expect_exact(written, barrel)
+    } else {
+      expect size < written.sum(notes => notes.size)
+    }
+  }
 }

@@ -2,7 +2,7 @@
 // numbered from 0, and the trip begins and ends at the last one, which is called home.
 part proofs/route
 
-pub const max_stops = 10
+pub const max_stops = 11
 
 // `gaps[from][to]` is the number of steps between two stops.
 pub type Gaps = List<List<u8>>
@@ -57,7 +57,7 @@ fn without(stops: Stops, stop: Size) -> Stops {
 
 fn all_before(stop: Size) -> Stops {
   require stop < max_stops
-  claim result < 512
+  claim result < 1024
   claim every other in 0..max_stops { has(result, other) == (other < stop) }
 
   (u16(1) << stop) - 1

@@ -14,7 +14,8 @@ spec fn is_chain(trip: [Visit], hosts: [Tune]) -> Bool {
     and every visit in trip { visit.stop < hosts.size }
     and every i in 0..trip.size - 1 {
       steps = trip[i + 1].place - trip[i].place
-      steps > 0 and overlap.can_follow(hosts[trip[i].stop], hosts[trip[i + 1].stop], steps)
+      (steps > 0 or (steps == 0 and hosts[trip[i].stop].is_empty()))
+        and overlap.can_follow(hosts[trip[i].stop], hosts[trip[i + 1].stop], steps)
     }
 }
 
