@@ -5,7 +5,7 @@ part proofs/smallest
 
 import ./notes { Note, Tune }
 import ./overlap { are_hosts, find_inside, gap, hosts_among, is_inside }
-import ./route { Gaps, Visit }
+import ./route { Gaps, Spacings, Visit }
 
 // A trip may need one stop for the seam.
 pub const max_tunes = route.max_stops - 1

@@ -104,3 +104,38 @@ test "a barrel of any size plays every tune" (tunes: Tunes, few: FewTunes, extra
     }
   }
 }
+
+test "with no step to spare for a blank, the tunes reach exactly round or not at all" {
+  expect pins_on(3, ["C G C G C"]) is none
+  expect pins_on(4, ["C G C G C"]) == "C G C G"
+
+  // These overlap by three notes or by one at each end, and take nine steps in a line.
+  pair: List<Str> = ["C D C E F E", "E F E C D C"]
+  expect pins_on(6, pair) == "E F E C D C"
+  expect pins_on(7, pair) is none
+  expect pins_on(8, pair) == "E F E C D C E F"
+  expect pins_on(9, pair) == "C D C E F E C D C"
+}
+
+test "there's a barrel of a size if any pinning of that size has all the tunes" (few: FewTunes) {
+  tunes = widened(few)
+  for size in 1..=7 {
+    expect (Barrel.with_size(tunes, size) is not none) == can_fit(tunes, [], size)
+  }
+}
+
+// These are cut from a ring, so they often need all of it, and overlap in more ways than one.
+type TwoBells = Note where it is :c | :d
+type Ring = List<TwoBells> where 1 <= it.size <= 40
+
+test "tunes that were read off a barrel can be pinned on one of its size" (ring: Ring) {
+  var tunes = List<Tune>()
+  for _ in 0..max_tunes {
+    start = Sim.below(ring.size)
+    tunes.push(List.filled_by(6 + Sim.below(11), i => ring[(start + i) % ring.size]))
+  }
+
+  barrel = Barrel.with_size(tunes, ring.size) else panic("the ring itself would do")
+  expect barrel.size() == ring.size
+  expect_exact(tunes, barrel)
+}

@@ -56,6 +56,16 @@ pub fn gap(first: Tune, next: Tune) -> u8 {
   u8(first.size)
 }
 
+// Every number of steps after the start of `first` at which `next` can start, with no blank between.
+pub fn spacings(first: Tune, next: Tune) -> List<Size> {
+  var found = List<Size>()
+  for steps in 1..=first.size {
+    if can_follow(first, next, steps) { found.push(steps) }
+  }
+
+  found
+}
+
 // Whether every tune with notes is inside a host, and the hosts are tunes that aren't inside each
 // other.
 pub spec fn are_hosts(hosts: [Tune], tunes: [Tune]) -> Bool {

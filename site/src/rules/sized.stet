@@ -13,8 +13,18 @@ pub fn Barrel.with_size(tunes: Tunes, size: Size) -> Barrel? {
   hosts = hosts_among(tunes)
   stops: List<Tune> = hosts + [[]]
   line = route.shortest_trip(gaps_between(stops))
-  if line[line.size - 1].place > size { return none }
-  marked(padded(pins_along(line, stops), size), tunes, line, stops)
+  if line[line.size - 1].place <= size {
+    return marked(padded(pins_along(line, stops), size), tunes, line, stops)
+  }
+
+  // There's no step to spare for a blank, so the tunes have to reach exactly round, by overlapping
+  // less than they might.
+  ring = try route.trip_of_length(gaps_between(hosts), spacings_between(hosts), size)
+  marked(pins_along(ring, hosts), tunes, ring, hosts)
+}
+
+fn spacings_between(hosts: [Tune]) -> Spacings {
+  hosts.map(first => hosts.map(next => overlap.spacings(first, next)))
 }
 
 fn padded(pins: [Note], size: Size) -> List<Note> {
