@@ -1,6 +1,8 @@
 // The barrel unrolled, with each chime written under the steps that it reads.
+import icons { Icon }
 import ../rules/notes
 import ../rules/sharing { Arc }
+import ../state/bench
 import ../state/player
 import ../state/workshop
 
@@ -30,6 +32,10 @@ pub view Chart() {
     <header>
       <h2>"The barrel, unrolled"</h2>
       <p class="muted">"Each column is one step. Chimes that share a column share its pin."</p>
+      <button class="small" on.click={bench.copy_sheet()}>
+        <Icon name={icons.clipboard_list}/>
+        "Copy pinning sheet"
+      </button>
     </header>
     <div class="scroller" tabindex="0" role="group" aria-label="Pinning chart">
       <div class="sheet">

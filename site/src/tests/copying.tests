@@ -1,0 +1,115 @@
+import test_tabs { BrowserTab, becomes_true, css, open_tab, wait }
+import ../rules/notes { bells }
+import ../state/belfry { Belfry }
+import ./clocks { daily_chimes, enter_room, open_clock }
+import ./listener { Listener, heard }
+
+with test_tabs, Belfry = Listener {}
+
+const button = "Copy pinning sheet"
+const copied = "Copied the pinning sheet."
+
+fn sheet(tab: BrowserTab) -> List<Text> {
+  tab.click(button)
+  (tab.copied() else "").lines().map(line => "{line}")
+}
+
+fn said(tab: BrowserTab, words: Str) -> Bool {
+  tab.is_visible(words) and tab.count(css(".toast")) == 1
+}
+
+// What someone would copy out of the chart by hand, apart from the chimes' lengths.
+fn expect_as_charted(tab: BrowserTab, lines: [Text]) {
+  pins = tab.texts(css(".chart .pin:not(.again) .letter"))
+  for row, bell in bells {
+    steps = List.filled_by(pins.size, at => at + 1).filter(step => pins[step - 1] == bell.letter)
+    expect lines[1 + row] == "Bell {bell.letter}: {steps.map(step => "{step}").join(", ")}"
+  }
+
+  labels = tab.texts(css(".labels li > *"))
+    .chunks(3)
+    .map(label => "{label[0]}. {label[1]}: {label[2].replace("from step", "start")}")
+
+  expect lines[9..].map(line => "{line.cut_last(',').0}") == labels.sorted()
+}
+
+test "the castle's sheet is its chart, with no limit or with no steps spare" {
+  tab = open_tab("/")
+  enter_room(tab, each("", "39"))
+  lines = sheet(tab)
+  expect lines[0] == "Barrel: 39 steps" and lines[14] == "6. Lunch: start 9, length 8"
+  expect_as_charted(tab, lines)
+  expect said(tab, copied)
+}
+
+test "the sheet is for the room, and the page still goes by the smallest barrel" {
+  spelled: List<Str> = ["C D E G", "E G A B", "D E", "", "F - C'"]
+  tab = open_clock(daily_chimes(spelled.map(notes => ("12:00", notes))))
+
+  // The room is still being typed when the button is pressed.
+  tab.type("Room, in steps", "12")
+  lines = sheet(tab)
+  expect lines[0] == "Barrel: 12 steps" and tab.texts(css(".ring .size")) == ["9"]
+  expect_as_charted(tab, lines)
+  expect said(tab, copied)
+}
+
+test "the page says when the sheet had to differ from the chart" {
+  tab = open_tab("/")
+  enter_room(tab, "40")
+  expect sheet(tab)[0] == "Barrel: 40 steps" and tab.texts(css(".ring .size")) == ["39"]
+  expect said(
+    tab,
+    "{copied} It differs from the chart, since blank steps would break a chime that crosses the seam.",
+  )
+}
+
+test "chimes that are over have no sheet until the plan is applied" {
+  tab = open_tab("/")
+  enter_room(tab, "33")
+  expect sheet(tab) == [] and said(tab, "Nothing was copied. The chimes are 6 steps over.")
+  wait(1s)
+  tab.click("Apply the plan")
+  lines = sheet(tab)
+  expect lines[0] == "Barrel: 33 steps"
+  expect_as_charted(tab, lines)
+}
+
+test "chimes that fit have no sheet if no barrel of that size can play them" {
+  tab = open_clock(daily_chimes([("12:00", "C G C G C")]))
+  enter_room(tab, "3")
+  tab.set_clipboard("Milk")
+  expect sheet(tab) == ["Milk"]
+  expect said(
+    tab,
+    "Nothing was copied. The chimes only fit by crossing the seam, and no barrel of exactly 3 steps "
+      + "can play them.",
+  )
+}
+
+test "a bare barrel has no button" {
+  tab = open_clock(daily_chimes([("12:00", "-")]))
+  expect tab.is_visible(button)
+  tab.type("Notes", "")
+  expect not tab.is_visible(button)
+}
+
+test "a sheet is of what's written, even while a card is heard" {
+  tab = open_tab("/")
+  wait(1s)
+  tab.click(css(".suggestions li:first-child button", text: "Hear it"))
+  wait(500ms)
+  expect sheet(tab)[0] == "Barrel: 39 steps"
+}
+
+test "copying by keyboard leaves the day, Undo and what's saved as they were" {
+  tab = open_tab("/")
+  tab.set_frame_rate(20)
+  tab.click("Play the day")
+  expect becomes_true(10s, () => heard() == "C E G")
+  tab.press_in(button, each("enter", "space"))
+  expect said(tab, copied) and tab.is_focused(button)
+  expect becomes_true(5s, () => heard() == "C E G C' G C'")
+  expect tab.is_visible("Pause") and tab.is_disabled("Undo")
+  expect tab.stored_keys(:unsent) == [] and tab.stored_keys(:local) == []
+}
