@@ -27,6 +27,10 @@ fn spacings_between(hosts: [Tune]) -> Spacings {
   hosts.map(first => hosts.map(next => overlap.spacings(first, next)))
 }
 
+pub fn Barrel.only_adds_blanks_to(self, smaller: Barrel) -> Bool {
+  @starts == smaller.starts and @size() >= smaller.size() and @pins == padded(smaller.pins, @size())
+}
+
 fn padded(pins: [Note], size: Size) -> List<Note> {
   require pins.size <= size
 

@@ -11,9 +11,7 @@ pub action copy_sheet() {
     return
   }
 
-  is_as_charted = barrel.starts == workshop.barrel.starts
-    and barrel.pins[..workshop.barrel.size()] == workshop.barrel.pins
-
+  is_as_charted = barrel.only_adds_blanks_to(workshop.barrel)
   if not await Clipboard.write(sheet.write(workshop.current.chimes, barrel)) {
     toasts.show("This browser wouldn’t copy the pinning sheet.", kind: :error)
   } else if is_as_charted {

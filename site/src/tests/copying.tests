@@ -9,6 +9,9 @@ with test_tabs, Belfry = Listener {}
 const button = "Copy pinning sheet"
 const copied = "Copied the pinning sheet."
 
+const differs =
+  "{copied} It differs from the chart, since blank steps would break a chime that crosses the seam."
+
 fn sheet(tab: BrowserTab) -> List<Text> {
   tab.click(button)
   (tab.copied() else "").lines().map(line => "{line}")
@@ -58,10 +61,13 @@ test "the page says when the sheet had to differ from the chart" {
   tab = open_tab("/")
   enter_room(tab, "40")
   expect sheet(tab)[0] == "Barrel: 40 steps" and tab.texts(css(".ring .size")) == ["39"]
-  expect said(
-    tab,
-    "{copied} It differs from the chart, since blank steps would break a chime that crosses the seam.",
-  )
+  expect said(tab, differs)
+}
+
+test "a sheet that begins as the chart does, and then has more pins, differs too" {
+  tab = open_clock(daily_chimes([("12:00", "C G C G C")]))
+  enter_room(tab, "6")
+  expect sheet(tab)[1] == "Bell C: 1, 3, 5" and said(tab, differs)
 }
 
 test "chimes that are over have no sheet until the plan is applied" {
