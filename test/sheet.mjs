@@ -1,0 +1,72 @@
+#!/usr/bin/env node
+// Asks the built site for the sheets of ten full chimes, and has the browser refuse to copy one.
+import assert from "node:assert/strict"
+import { withSite } from "./chromium.mjs"
+
+// Any two of these overlap by 7, 5, 3 or 1 notes, so they go round in 90, 92, 94 or 96 steps, and
+// take 97 in a line. A room of 95 makes the search try every order, and find none.
+const refrain = ["c", "g", "c", "g", "c", "g", "c"]
+const chimes = ["d", "e"].flatMap(first => ["d", "e", "f", "a", "b"].map(second => [first, second]))
+  .map((middle, id) => ({ id, name: `Chime ${id + 1}`, notes: [...refrain, ...middle, ...refrain] }))
+
+// This runs in the tab, before the page.
+function fitClipboard(score, isAllowed) {
+  localStorage.setItem("chimes", JSON.stringify(score))
+  document.execCommand = () => false
+  navigator.clipboard.writeText = async text => {
+    if (!isAllowed) throw new DOMException("Write permission denied.", "NotAllowedError")
+    window.copied = text
+  }
+}
+
+// So does this, once the page is there.
+async function pressCopy() {
+  const found = async find => {
+    while (!find()) await new Promise(resolve => setTimeout(resolve, 10))
+    return find()
+  }
+
+  const button = await found(() => Array.from(document.querySelectorAll("button"))
+    .find(it => it.textContent.trim() === "Copy pinning sheet"))
+  const began = performance.now()
+  button.click()
+  const took = performance.now() - began
+  const toast = await found(() => document.querySelector(".toast"))
+  return { took, said: toast.textContent, copied: window.copied }
+}
+
+function expectPlays(sheet, room) {
+  const [heading, ...lines] = sheet.split("\n")
+  assert.equal(heading, `Barrel: ${room} steps`)
+  const pins = Array(room).fill("rest")
+  for (const [row, bell] of ["c", "d", "e", "f", "g", "a", "b", "high_c"].entries()) {
+    for (const step of lines[row].match(/\d+/g) ?? []) pins[step - 1] = bell
+  }
+
+  const played = lines.slice(8).map(line => {
+    const [start, length] = line.match(/start (\d+), length (\d+)$/).slice(1).map(Number)
+    return Array.from({ length }, (_, at) => pins[(start - 1 + at) % room])
+  })
+
+  assert.equal(pins.length, room)
+  assert.deepEqual(played, chimes.map(chime => chime.notes))
+  assert.equal(pins.findLastIndex(pin => pin !== "rest") + 1, Math.min(room, 97))
+}
+
+await withSite(process.env.SITE, async visit => {
+  async function ask(room, isAllowed = true) {
+    const seen = await (await visit(fitClipboard, { chimes, room }, isAllowed))(pressCopy)
+    console.log(`a room of ${room} took ${seen.took | 0} ms: ${seen.said}`)
+    return seen
+  }
+
+  for (const room of [96, 160]) expectPlays((await ask(room)).copied, room)
+
+  const impossible = await ask(95)
+  assert.match(impossible.said, /no barrel of exactly 95 steps can play them/)
+  assert.equal(impossible.copied, undefined)
+
+  assert.match((await ask(90, false)).said, /^This browser wouldn’t copy the pinning sheet\./)
+})
+
+console.log("ok: the fullest clock's sheets play, and a refusal is explained")
