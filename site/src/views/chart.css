@@ -1,6 +1,6 @@
 header p { margin-inline-end: auto; font-size: 0.85rem }
 header button { align-self: center }
-.scroller { container-type: inline-size; overflow-x: auto }
+.scroller { container-type: inline-size }
 .sheet { display: grid; grid-template-columns: max-content 1fr; min-width: min-content }
 .chart { display: block; grid-area: 1 / 2; width: 100% }
 text { text-anchor: middle; dominant-baseline: central }

@@ -5,6 +5,7 @@ import ../rules/sharing { Arc }
 import ../state/bench
 import ../state/player
 import ../state/workshop
+import ./sideways { Sideways }
 
 const step_width = 26
 const row_height = 48
@@ -37,7 +38,7 @@ pub view Chart() {
         "Copy pinning sheet"
       </button>
     </header>
-    <div class="scroller" tabindex="0" role="group" aria-label="Pinning chart">
+    <Sideways class="scroller" tabindex="0" role="group" aria-label="Pinning chart">
       <div class="sheet">
         <Labels arcs={@arcs}/>
         <svg
@@ -54,7 +55,7 @@ pub view Chart() {
           }
         </svg>
       </div>
-    </div>
+    </Sideways>
   </section>
 }
 

@@ -1,9 +1,7 @@
 .note-grid {
   display: grid;
-  flex: 1;
   grid-template-columns: 1.2rem repeat(16, minmax(1.5rem, 1fr));
   gap: 2px;
-  overflow-x: auto;
 }
 
 .letters, .column { display: grid; grid-template-rows: 1.75rem repeat(8, minmax(1.6rem, 1fr)) 1.5rem; gap: 2px }

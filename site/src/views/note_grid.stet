@@ -7,6 +7,7 @@ import ../rules/notes { Note, bells, max_notes }
 import ../rules/score { Chime }
 import ../state/player
 import ../state/workshop
+import ./sideways { Sideways }
 
 fn toggle(chime: Chime, at: Size, bell: Note) {
   if chime.notes.get(at) != bell { player.tap(bell) }
@@ -19,16 +20,18 @@ fn remove_step(chime: Chime, at: Size) {
 }
 
 pub view NoteGrid(chime: Chime) {
-  <div class="note-grid" role="group" aria-label="Note grid">
-    <div class="letters" aria-hidden="true">
-      for bell in bells.reversed() {
-        <span>{bell.letter}</span>
+  <Sideways role="group" aria-label="Note grid">
+    <div class="note-grid">
+      <div class="letters" aria-hidden="true">
+        for bell in bells.reversed() {
+          <span>{bell.letter}</span>
+        }
+      </div>
+      for at in 0..max_notes {
+        <Column chime={chime} at={at}/>
       }
     </div>
-    for at in 0..max_notes {
-      <Column chime={chime} at={at}/>
-    }
-  </div>
+  </Sideways>
 }
 
 view Column(chime: Chime, at: Size) {
