@@ -1,6 +1,7 @@
 // Pins tunes on the smallest barrel that can play them all.
 part sized
 part proofs/barrel
+part proofs/sized
 part proofs/smallest
 
 import ./notes { Note, Tune }
@@ -42,6 +43,23 @@ pub fn Barrel.new(tunes: Tunes) -> Barrel {
 
 // Gives each tune its start mark, on pins that play the hosts where the trip has them.
 fn marked(take pins: List<Note>, tunes: Tunes, trip: [Visit], hosts: [Tune]) -> Barrel {
+  proved require every visit in trip {
+    visit.stop < hosts.size
+      and visit.place <= pins.size
+      and plays(pins, visit.place, hosts[visit.stop])
+  }
+
+  proved require every stop in 0..hosts.size {
+    any visit in trip { visit.stop == stop }
+  }
+
+  proved require every tune in tunes {
+    tune.is_empty() or any host in hosts { is_inside(tune, host) }
+  }
+
+  claim result.pins == old pins and result.starts.size == tunes.size
+  claim every i, tune in tunes { plays(result.pins, result.starts[i], tune) }
+
   var starts = List<Size>()
   for tune in tunes {
     // The tune is inside some host, and the trip visits them all.

@@ -56,8 +56,14 @@ pub fn gap(first: Tune, next: Tune) -> u8 {
   u8(first.size)
 }
 
-// Every number of steps after the start of `first` at which `next` can start, with no blank between.
+// Every number of steps after the start of `first` at which `next` can start, with no blank
+// between.
 pub fn spacings(first: Tune, next: Tune) -> List<Size> {
+  claim every steps in result { steps > 0 and can_follow(first, next, steps) }
+  claim every steps in 1..=first.size {
+    if can_follow(first, next, steps) { result.has(steps) }
+  }
+
   var found = List<Size>()
   for steps in 1..=first.size {
     if can_follow(first, next, steps) { found.push(steps) }

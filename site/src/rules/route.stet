@@ -1,6 +1,7 @@
 // Finds the shortest round trip through a few stops, by the method of Held and Karp. The stops are
 // numbered from 0, and the trip begins and ends at the last one, which is called home.
 part exact_trip
+part proofs/exact_trip
 part proofs/route
 
 pub const max_stops = 11

@@ -1,5 +1,5 @@
 // The pinning sheet, which is plain text to take to the bench.
-import ./barrel { Barrel, steps_needed }
+import ./barrel { Barrel, carries, plays_all, steps_needed }
 import ./notes { Note, bells }
 import ./room { fit }
 import ./score { Chime, Score }
@@ -9,10 +9,21 @@ pub type NoSheet = over(steps: Size) | no_pinning(room: Size)
 
 // The barrel that the sheet is for.
 pub fn barrel_for(score: Score) -> Barrel fails NoSheet {
+  claim if succeeds { plays_all(result, score.tunes()) }
+  claim if succeeds and score.room is some(room) {
+    result.pins.size == room and Barrel.with_size(score.tunes(), room) == result
+  }
+
+  claim if score.room is none { succeeds and result == Barrel(score.tunes()) }
+  claim if fails and score.room is some(room) {
+    every pins: List<Note> { pins.size != room or not carries(pins, score.tunes()) }
+  }
+
   tunes = score.tunes()
   room = score.room else return Barrel(tunes)
+  if Barrel.with_size(tunes, room) is some(pinned) { return pinned }
   if fit(steps_needed(tunes), room) is :over(steps) { fail NoSheet.over(steps) }
-  Barrel.with_size(tunes, room) else fail NoSheet.no_pinning(room)
+  fail NoSheet.no_pinning(room)
 }
 
 pub fn write(chimes: [Chime], barrel: Barrel) -> Text {
@@ -35,6 +46,10 @@ pub fn write(chimes: [Chime], barrel: Barrel) -> Text {
 
 // The steps, counted from 1, that have a pin for this bell.
 fn steps_pinned(pins: [Note], bell: Note) -> List<Int> {
+  claim every step in result { 1 <= step <= pins.size and pins[step - 1] == bell }
+  claim every at, note in pins { note != bell or result.has(at + 1) }
+  claim every i in 1..result.size { result[i - 1] < result[i] }
+
   var steps = List<Int>()
   for at, note in pins {
     if note == bell { steps.push(at + 1) }
