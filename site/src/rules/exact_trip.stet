@@ -63,7 +63,6 @@ fn way_home(
   }
 
   for stop in 0..home {
-    invariant are_dead(dead_ends, spacings, length)
     invariant every tried in 0..stop {
       if has(left, tried) {
         every steps in spacings[here.stop][tried] {
@@ -74,7 +73,6 @@ fn way_home(
 
     if not has(left, stop) { continue }
     for done, steps in spacings[here.stop][stop] {
-      invariant are_dead(dead_ends, spacings, length)
       invariant every tried in spacings[here.stop][stop][..done] {
         not can_finish(spacings, without(left, stop), stop, length - here.place - tried)
       }

@@ -160,7 +160,6 @@ proof fn ring_finishes(spacings: Spacings, places: [Int], length: Int, left: Sto
     prove is_next_after(places, from, places[next])
     ring_finishes(spacings, places, length, without(left, next), next)
   } else {
-    prove is_next_after(places, from, length)
     none_left(left)
   }
 }

@@ -52,29 +52,11 @@ proof fn blanks_break_nothing(pins: [Note], trip: [Visit], hosts: [Tune], longer
   prove every i, visit in trip { visit.place + hosts[visit.stop].size <= pins.size } by {
     ends_in_order(trip, hosts, i)
   }
-
-  prove every visit in trip { plays(longer, visit.place, hosts[visit.stop]) } by {
-    plays_short_of_seam(pins, visit.place, hosts[visit.stop])
-    plays_short_of_seam(longer, visit.place, hosts[visit.stop])
-  }
-}
-
-proof fn plays_short_of_seam(pins: [Note], start: Size, tune: [Note]) {
-  require start + tune.size <= pins.size
-  claim plays(pins, start, tune) == every i, note in tune { pins[start + i] == note }
-
-  prove every i in 0..tune.size { (start + i) % pins.size == start + i }
 }
 
 proof fn line_carries(line: [Note], tunes: Tunes) {
   require every tune in tunes { is_inside(tune, line) }
   claim steps_needed(tunes) <= line.size
-
-  prove every tune in tunes {
-    tune.is_empty() or any start in 0..line.size { plays(line, start, tune) }
-  } by {
-    if find_inside(tune, line) is some(start) { plays_short_of_seam(line, start, tune) }
-  }
 
   no_barrel_is_smaller(tunes, line)
 }
@@ -105,11 +87,6 @@ proof fn line_is_long_enough(line: [Note], hosts: [Tune], gaps: Gaps) {
   claim route.shortest_length(gaps) <= line.size
 
   places = hosts.map(host => Int(find_inside(host, line) else 0)) + [0]
-  prove every i, host in hosts {
-    0 <= places[i] <= line.size - host.size and plays(line, places[i], host)
-  } by {
-    if find_inside(host, line) is some(start) { plays_short_of_seam(line, start, host) }
-  }
 
   turn_is_long_enough(line, hosts, gaps, 0, places)
 }
@@ -122,11 +99,6 @@ proof fn follows(pins: [Note], first: Tune, next: Tune, from: Int, to: Int) {
   require not next.is_empty()
   claim from < to and from + first.size < to + next.size
   claim if to - from <= first.size { overlap.can_follow(first, next, to - from) }
-
-  if to - from <= first.size {
-    prove not overlap.agrees(next, next.size, first, to - from)
-    prove if from == to { not overlap.agrees(first, first.size, next, 0) }
-  }
 }
 
 // Whether each host is played at its place, which is less than a turn from `base`.
@@ -151,8 +123,9 @@ proof fn cut_after(pins: [Note], hosts: [Tune], gaps: Gaps, base: Int, places: [
   prove every i, host in hosts {
     0 <= moved[i] <= pins.size - host.size and plays(pins, base + cut + moved[i], host)
   } by {
-    plays_a_turn_later(pins, base + places[i], host)
     plays_a_turn_later(pins, base + places[last], hosts[last])
+
+    // A host that ran on over the cut would have this one inside it.
     if places[i] >= cut {
       follows(pins, host, hosts[last], base + places[i], base + places[last] + pins.size)
     } else if i != last {
