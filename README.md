@@ -97,6 +97,17 @@ The room, and the plan to fit it (room.stet, plans.stet):
   chime at most once, leaves no edited chime sounding the same as another, changes or drops no locked
   note, and parts no locked neighbors. The other chimes and the room stay as they were.
 
+The barrel that a pinning sheet is for (sheet.stet, sized.stet):
+
+- Reading from each tune's start mark reproduces it exactly. With no limit it's the smallest barrel,
+  and with a room it has exactly that many steps.
+- There's no sheet only if no barrel of exactly that size could play the tunes, however it was pinned.
+- It's the smallest barrel with blanks at the end, whenever that plays every tune.
+- If the tunes can be laid out in some number of steps without crossing the seam, all the steps after
+  that many are blank.
+- The steps that are found for a bell are just those with its pins, in rising order. Putting them and
+  the start marks into words is only tested.
+
 The plan of a performance (day.stet, performance.stet):
 
 - A day strikes the written notes of each chime that's due, and nothing else. Chimes go by the clock
@@ -120,15 +131,19 @@ Editing (score.stet, notes.stet, locks.stet):
   changed, the other notes that remain keep their locks, and the new or changed one has none. Typing
   keeps just the locks at the shared beginning, and then at the shared end.
 
-The proofs stop at those plain functions, and are about calls that return. Only the pinning of the
-barrel is also proved never to panic or hang. No proof covers state/ or views/, so the rest is only
-tested:
+The proofs stop at those plain functions, and are about calls that return. Only the pinning of a
+barrel is also proved never to panic or hang, given stack for a search ten calls deep. No proof
+covers state/ or views/, so the rest is only tested:
 
 - That the page shows those answers: the ring, the chart, the totals, the counts of shared notes,
   the locks, the cards and the plan. The cards are withdrawn as soon as a tune or a lock changes, and
   so is the plan, or when the room does.
 - That the chart's labels can be read at 390, 800 and 1280 pixels, however it's scrolled, and that
   the keyboard and a finger reach the locks.
+- That a barrel pinned from the sheet's words plays each chime, what the page says about copying, and
+  that copying leaves the day, Undo and what's saved alone. test/sheet.mjs asks the built site for
+  the sheets of ten full chimes, which take under 50 ms, and has a stand-in clipboard refuse one.
+- That the chart and the note grid have an arrow on each side where there's more, and only there.
 - That the page goes on while a plan is worked out. test/fullest.mjs plays and edits ten full chimes
   in the built site meanwhile. Their plan takes about a second and a half.
 - That the player follows the plan, and keeps its place through a pause, a change or a chime that's
@@ -164,6 +179,7 @@ No test judges whether the bells sound good, or uses a real sound device.
 - **Chimes that fit may still have no sheet,** if no barrel of exactly that size can play them.
   `C G C G C` has a sheet for 2 steps, for 4, and for 5 or more, but none for 3.
 - A name is on one line of the sheet, with each run of spaces as one, as the list shows it.
+- Pressing an arrow beside the chart or the note grid scrolls it by half its width.
 - A rest takes a step like any note, and has no pin.
 - A tune may be longer than the barrel, which then goes round more than once. `C G C G C` needs two
   steps.
@@ -196,6 +212,10 @@ the distance from one tune to the next is the number of its notes that the next 
 route.stet solves that exactly. Suggestions solve it again for every possible edit, in a worker, and
 a plan does that for each of its lines, in another. If the browser can't load a worker, the page does
 the work itself, and pauses for it.
+
+To keep a sheet's chimes off the seam, the trip gets one more stop, an empty tune that nothing can
+overlap. If that trip is too long for the room, exact_trip.stet searches the orders and the lesser
+overlaps for one of just the room's length.
 
 In site/src, rules/ has the plain functions and their proofs, state/ has the page's vars, views/
 draws them, and tests/ uses the page as a person would.
