@@ -6,8 +6,10 @@ import { withSite } from "./chromium.mjs"
 // Any two of these overlap by 7, 5, 3 or 1 notes, so they go round in 90, 92, 94 or 96 steps, and
 // take 97 in a line. A room of 95 makes the search try every order, and find none.
 const refrain = ["c", "g", "c", "g", "c", "g", "c"]
-const chimes = ["d", "e"].flatMap(first => ["d", "e", "f", "a", "b"].map(second => [first, second]))
-  .map((middle, id) => ({ id, name: `Chime ${id + 1}`, notes: [...refrain, ...middle, ...refrain] }))
+const middles = ["d", "e"].flatMap(first => ["d", "e", "f", "a", "b"].map(next => [first, next]))
+const chimes = middles.map((middle, id) => (
+  { id, name: `Chime ${id + 1}`, notes: [...refrain, ...middle, ...refrain] }
+))
 
 // This runs in the tab, before the page.
 function fitClipboard(score, isAllowed) {

@@ -29,6 +29,7 @@ pub action copy_sheet() {
 fn explain(reason: NoSheet) -> Text {
   match reason {
     :over(steps) => "The chimes are {steps.with_noun("step", "steps")} over."
-    :no_pinning(room) => "The chimes only fit by crossing the seam, and no barrel of exactly {room} steps can play them."
+    :no_pinning(room) => "The chimes only fit by crossing the seam, and no barrel of exactly "
+      + "{room} steps can play them."
   }
 }
