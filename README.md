@@ -19,7 +19,7 @@ It's written in Stet, whose pages are experimental. It has only been tried in Ch
   sixteen notes on eight bells, and rings once a day or at one of the quarters of each hour.
 - **Read the barrel** end on, where a chime's number is its start mark, or unrolled at the foot of
   the page.
-- **Shrink it** with a suggestion, which you can hear before you apply it.
+- **Shrink it** with a suggestion. Each is on a card, and you can hear it before you apply it.
 - **Enter your room** beside the barrel. If the chimes are over it, the page offers a plan to fit.
 - **Lock the notes** that you want spared, with the padlocks above the grid.
 - **Copy pinning sheet,** by the unrolled chart, gives each bell's steps as text for the bench.
@@ -73,7 +73,9 @@ It's written in Stet, whose pages are experimental. It has only been tried in Ch
 
 ## The rules that it keeps
 
-These are proved, for any ten tunes or fewer. The claims are in site/src/rules.
+These are proved, for up to ten tunes of up to sixteen notes. The claims are in site/src/rules. They
+cover the answers that are worked out. That the page shows, plays and saves those answers is only
+tested.
 
 The barrel and the suggestions (barrel.stet, edits.stet):
 
@@ -83,16 +85,16 @@ The barrel and the suggestions (barrel.stet, edits.stet):
 - Every suggestion is one note away from its tune, and saves exactly the steps that it claims.
 - No suggestion silences its chime, leaves it sounding the same as another, or takes it past sixteen
   notes. None changes or drops a locked note, parts two locked neighbors, or is for a wholly locked
-  chime. Any other edit is allowed.
-- No allowed edit to that tune saves more, or saves as much and is less noticeable. A tune goes
-  without a suggestion only if no allowed edit saves anything. The largest savings come first, and
-  equal ones go by the list.
+  chime.
+- Within those limits, no one-note edit to a tune saves more than its suggestion, and a tie goes to
+  the least noticeable. A tune has no suggestion only if no such edit saves anything.
+- The largest savings come first, and equal ones go by the list. The page shows the first four.
 
 The room, and the plan to fit it (room.stet, plans.stet):
 
 - The steps that are spare or over are the difference between the barrel and the room.
-- Each line of a plan is the card that then comes first among the chimes that it hasn't edited. It
-  stops as soon as the chimes fit, and otherwise only when there's no such card.
+- Each line of a plan is the best suggestion at that point, among the chimes that the plan hasn't yet
+  edited. It stops as soon as the chimes fit, and otherwise only when those have no suggestion.
 - Applying a plan, or just its first lines, gives exactly the steps that were promised. It edits each
   chime at most once, leaves no edited chime sounding the same as another, changes or drops no locked
   note, and parts no locked neighbors. The other chimes and the room stay as they were.
@@ -101,22 +103,24 @@ The barrel that a pinning sheet is for (sheet.stet, sized.stet):
 
 - Reading from each tune's start mark reproduces it exactly. With no limit it's the smallest barrel,
   and with a room it has exactly that many steps.
-- There's no sheet only if no barrel of exactly that size could play the tunes, however it was pinned.
-- It's the smallest barrel with blanks at the end, whenever that plays every tune.
-- If the tunes can be laid out in some number of steps without crossing the seam, all the steps after
-  that many are blank.
-- The steps that are found for a bell are just those with its pins, in rising order. Putting them and
-  the start marks into words is only tested.
+- A sheet is refused only if no barrel of exactly that size could play the tunes, however it was
+  pinned. That can happen even when the chimes fit.
+- It's the chart's barrel with blanks added at the end, whenever that plays every tune. Otherwise its
+  pins and start marks can differ from the chart's.
+- If the room is more than the tunes need to stay off the seam, the extra steps are blank, at the
+  end. A smaller room may have no blanks, even when the page says that steps are spare.
+- Each bell's list has just the steps with its pins, in rising order. Writing those lists and the
+  start marks out as text is only tested, and so is the reason that's given for a refusal.
 
-The plan of a performance (day.stet, performance.stet):
+Playing the day (day.stet, performance.stet):
 
 - A day strikes the written notes of each chime that's due, and nothing else. Chimes go by the clock
   and then by the list. A chime that's rung alone strikes just its own notes.
 - Each chime is played from its start mark, and ends before the next begins. Its notes are evenly
   spaced, and a rest takes its step.
-- However time is cut into frames, each strike falls in just one, and in order.
-- Stop a day at any moment, and what's still to ring is just the chimes that hadn't finished. Even if
-  the chimes are changed meanwhile, going on from there leaves a finished one for a later minute.
+- However the screen's frames fall, each strike belongs to just one of them, and they stay in order.
+- Stop a day at any moment, and what's still to ring is just the chimes that hadn't finished. One that
+  had finished isn't rung again until a later minute, even if the chimes are changed meanwhile.
 
 The timeline (marks.stet):
 
@@ -127,13 +131,15 @@ Editing (score.stet, notes.stet, locks.stet):
 - Adding, changing or removing a chime leaves the others and the room as they were, and adding is
   refused only when there are ten. Setting or clearing a note changes no other, except that clearing
   a tune's last step drops the rests that led up to it.
-- Locking or unlocking a note changes no other lock, and no note. When a note is added, dropped or
-  changed, the other notes that remain keep their locks, and the new or changed one has none. Typing
-  keeps just the locks at the shared beginning, and then at the shared end.
+- Locking or unlocking a note changes no other lock, and no note.
+- When the grid or a suggestion adds, drops or changes a note, the other notes that remain keep their
+  locks, and the new or changed one has none.
+- Typing keeps just the locks on the notes that the old and new tunes share at their beginning, and
+  then at their end. So it can unlock a note that you didn't touch.
 
-The proofs stop at those plain functions, and are about calls that return. Only the pinning of a
-barrel is also proved never to panic or hang, given stack for a search ten calls deep. No proof
-covers state/ or views/, so the rest is only tested:
+Pinning a barrel is also proved never to crash or hang, if the browser has stack for a search ten
+calls deep. The other proofs say only that an answer is right when there is one. No proof covers
+state/ or views/, so the rest is only tested:
 
 - That the page shows those answers: the ring, the chart, the totals, the counts of shared notes,
   the locks, the cards and the plan. The cards are withdrawn as soon as a tune or a lock changes, and
@@ -146,9 +152,10 @@ covers state/ or views/, so the rest is only tested:
 - That the chart and the note grid have an arrow on each side where there's more, and only there.
 - That the page goes on while a plan is worked out. test/fullest.mjs plays and edits ten full chimes
   in the built site meanwhile. Their plan takes about a second and a half.
-- That the player follows the plan, and keeps its place through a pause, a change or a chime that's
-  rung alone. The proofs take two chimes to be the same if they have the same id and origin. That
-  the page gives each new chime a fresh origin is only tested.
+- That the page plays the day as it was worked out, and keeps its place through a pause, a change or
+  a chime that's rung alone.
+- That a new chime isn't mistaken for one that has already rung. The proofs know a chime by two hidden
+  numbers, its id and its origin, and rely on the page to give each new one a fresh origin.
 - That the timeline draws those rows clear of each other, of the caption and of the controls, on
   screens from 280 to 1280 pixels wide, and that the keyboard reaches and presses the marks.
 - That the clock shows a chime's time as it rings, and that each hammer falls as its own pin passes.
