@@ -1,7 +1,7 @@
 // Ctrl+Z and Ctrl+Shift+Z, wherever the cursor is.
 import test_tabs { BrowserTab, css, open_tab }
 import ../state/belfry { Belfry }
-import ./clocks { enter_room }
+import ./clocks { daily_chimes, enter_room, open_clock }
 import ./listener { Listener }
 
 with test_tabs, Belfry = Listener {}
@@ -36,4 +36,90 @@ test "Ctrl+Z in the At and Notes fields takes back the last change, and leaves t
   tab.click("Notes")
   tab.press("control+z")
   expect tab.value("Notes") == gates and tab.value(room) == "45"
+}
+
+// Something that a person does. The last five are typing that changes no chime, and no room yet.
+type Act =
+  | add
+  | press_grid
+  | lock
+  | rename
+  | retune
+  | retime
+  | enter_room
+  | type_room
+  | mistype_room
+  | misspell
+  | add_space
+  | clear_time
+
+type Acts = List<Act> where it.size <= 2
+
+// Gives the field that's left with such typing, if any. `turn` makes each act differ from the last.
+fn perform(tab: BrowserTab, act: Act, turn: Int) -> Text? {
+  match act {
+    :add => tab.click("Add a chime")
+    :press_grid => tab.click("G at note {turn + 5}")
+    :lock => {
+      tab.click("Edit {tab.texts(css(".chimes strong"))[0]}")
+      tab.click("Lock note 1")
+    }
+    :rename => tab.type("Name", "No. {turn}")
+    :retune => tab.type("Notes", "a".repeat(turn + 1))
+    :retime => tab.type("At", "0{turn}:15")
+    :enter_room => enter_room(tab, "2{turn}")
+    :type_room => return typed(tab, room, "3{turn}")
+    :mistype_room => return typed(tab, room, "lots")
+    :misspell => return typed(tab, "Notes", "X{turn}")
+    :add_space => return typed(tab, "Notes", "{tab.value("Notes")} ")
+    :clear_time => return typed(tab, "At", "")
+  }
+
+  none
+}
+
+fn typed(tab: BrowserTab, field: Str, text: Str) -> Text {
+  if field == "At" {
+    tab.type(field, text)
+  } else {
+    tab.press_in(field, "control+a")
+    tab.paste(field, text)
+  }
+
+  field
+}
+
+fn standing(tab: BrowserTab) -> (Text?, Text) { (tab.stored(:unsent, "chimes"), tab.value(room)) }
+
+type Cursor = stays | name | notes | time | room | button
+
+test "Ctrl+Z takes back just the last thing done, and Ctrl+Shift+Z redoes it" (
+  earlier: Acts,
+  last: Act,
+  cursor: Cursor,
+) {
+  set_time_limit(240s)
+  tab = open_clock(daily_chimes([("07:00", "C D")]))
+  enter_room(tab, "45")
+  for turn, act in earlier { _ = perform(tab, act, turn) }
+  tab.focus("Copy link")
+  before = standing(tab)
+  field = perform(tab, last, earlier.size)
+  (after, typing) = (standing(tab), field.map(it => tab.value(it)))
+  if field is none {
+    match cursor {
+      :stays => {}
+      :name => tab.focus("Name")
+      :notes => tab.focus("Notes")
+      :time => tab.focus("At")
+      :room => tab.focus(room)
+      :button => tab.focus("Copy link")
+    }
+  }
+
+  tab.press("control+z")
+  expect standing(tab) == before
+  if field is some(it) { expect tab.value(it) != typing }
+  tab.press("control+shift+z")
+  expect standing(tab) == after and field.map(it => tab.value(it)) == typing
 }
