@@ -35,6 +35,10 @@ It's written in Stet, whose pages are experimental. It has only been tried in Ch
 - **Rests at a tune's ends take room,** and so does a chime of only rests, since a tune is
   reproduced exactly.
 - **Undo lasts until a reload,** or until another tab changes the chimes.
+- **Ctrl+Z takes back only the latest change or typing that still stands,** and Ctrl+Shift+Z redoes
+  it. They do what the Undo and Redo buttons do, wherever the cursor is. But if the latest thing is
+  typing in the cursor's field that has changed nothing, such as a room that isn't entered yet, they
+  take back and redo that. While the page is asking a question, they do nothing.
 - **Each once-a-day chime's mark shows its number and can be pressed,** however close the times are,
   on a phone too. Tab reaches these marks in the order that they ring. Each is announced by its
   chime's name and time, and Enter or Space presses it. The slider moves by five minutes, and the
@@ -169,6 +173,7 @@ state/ or views/, so the rest is only tested:
 - Mute, in the same recordings. Every sample is zero from a tenth of a second after it until a bell
   is struck unmuted, even if the browser held the sound back meanwhile. That bell is within 2% of
   its usual loudness.
+- That Ctrl+Z takes back just the last thing done, from any field.
 - Reading typed notes and a typed room, saving, Undo and links. test/crash.mjs kills Chromium a few
   seconds after a change, and finds the change when it's reopened.
 

@@ -1,7 +1,7 @@
-import widgets/shortcuts { Command }
 import widgets/toasts
 import widgets/tooltips
 import ./state/belfry { Belfry, WebAudio }
+import ./state/undoing
 import ./state/workshop
 import ./views/barrel_panel { BarrelPanel }
 import ./views/chart { Chart }
@@ -14,24 +14,12 @@ import ./views/toolbar { Toolbar }
 
 with Belfry = WebAudio {}
 
-type Shortcut = undo | redo
-
-const commands = [
-  Command { id: Shortcut.undo, label: "Undo", keys: "mod+z" },
-  Command { id: Shortcut.redo, label: "Redo", keys: "mod+shift+z" },
-]
-
-fn run(shortcut: Shortcut) {
-  match shortcut {
-    :undo => workshop.undo_change()
-    :redo => workshop.redo_change()
-  }
-}
-
 view Page() {
-  var keys = shortcuts.Listener()
-
-  <div class="page dark" on.keydown={if @keys.press(event, commands) is some(id) { run(id) }}>
+  <div
+    class="page dark"
+    on.keydown={undoing.press(event)}
+    on.beforeinput={await undoing.divert(event)}
+  >
     <header class="masthead">
       <hgroup>
         <h1>"One Barrel for Every Chime"</h1>

@@ -22,7 +22,9 @@ data Snapshot { score: Score, chosen: Id? }
 
 var history = undo.History<Snapshot>.new(max_steps: 200)
 var chosen: Id? = none
-var is_typing = false
+
+// Whether the last step to undo is typing that's still going on.
+pub var is_typing = false
 
 // Another clock, to take the place of all the chimes.
 pub type Offer = example(Example) | link(Score)

@@ -38,6 +38,38 @@ test "Ctrl+Z in the At and Notes fields takes back the last change, and leaves t
   expect tab.value("Notes") == gates and tab.value(room) == "45"
 }
 
+test "Ctrl+Z takes back a room that's being typed, and only then the change before it" {
+  tab = castle_with_room()
+  tab.click("Add a chime")
+  tab.type(room, "33")
+  tab.press("control+z")
+  expect tab.is_visible("9 of 10") and tab.value(room) == "45"
+  tab.press("control+z")
+  expect tab.is_visible("8 of 10") and tab.value(room) == "45"
+
+  // Typing is later than what was undone, so there's nothing to redo.
+  tab.type(room, "50")
+  tab.press("control+shift+z")
+  expect tab.is_visible("8 of 10") and tab.value(room) == "50"
+}
+
+test "Ctrl+Z takes back a tune that ends in a mistake, all at once" {
+  tab = castle_with_room()
+  tab.type("Notes", "C D H")
+  tab.press("control+z")
+  expect tab.value("Notes") == gates and tab.texts(css(".mistake")).join("") == ""
+  expect tab.value(room) == "45"
+}
+
+test "the browser's own Undo can't reach the room from behind a dialog" {
+  tab = castle_with_room()
+  tab.click("Start from")
+  tab.click("The nursery wing")
+  tab.press("control+z")
+  tab.click("Keep mine")
+  expect tab.value(room) == "45"
+}
+
 // Something that a person does. The last five are typing that changes no chime, and no room yet.
 type Act =
   | add

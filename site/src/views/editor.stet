@@ -5,6 +5,7 @@ import ../rules/locks
 import ../rules/notes { Tune, read_tune, spell }
 import ../rules/score { Chime, Repeat, clock_text, max_name_bytes, read_clock }
 import ../state/player
+import ../state/undoing
 import ../state/workshop
 import ./note_grid { NoteGrid }
 
@@ -95,11 +96,11 @@ view Timing(chime: Chime) {
 
 // A time that's half entered stays in the field until it's left, and doesn't change the chime.
 view TimeField(chime: Chime) {
-  var is_incomplete = false
+  live draft = undoing.draft(clock_text(chime.time))
 
   fn enter(text: Str) {
     time = read_clock(text)
-    @is_incomplete = time is none
+    if time is none { @draft.type("") } else { @draft.finish() }
     workshop.update_by_typing(Chime { ..chime, time: time else chime.time })
   }
 
@@ -107,37 +108,33 @@ view TimeField(chime: Chime) {
     "At"
     <input
       type="time"
-      value={if @is_incomplete { "" } else { clock_text(chime.time) }}
+      value={@draft.text}
       on.input={enter(value)}
-      on.blur={@is_incomplete = false}
+      on.keydown={@draft.press(event)}
+      on.blur={@draft.finish()}
     />
   </label>
 }
 
-// What was typed, and the notes that the chime had once it was.
-data Draft { text: Text, notes: Tune, mistake: Text = "" }
-
 view NotesField(chime: Chime) {
-  var draft: Draft? = none
+  live draft = undoing.draft(spell(chime.notes))
+  live mistake = mistake_in(@draft.text)
+  var notes_when_typed: Tune = []
 
   // The grid, Undo or a suggestion can change the notes, and the typing is then out of date.
   task drop_stale_draft {
     restart on chime.notes
 
-    if @draft?.notes != chime.notes { @draft = none }
+    if @notes_when_typed != chime.notes { @draft.finish() }
   }
 
   fn enter(text: Str) {
-    typed = read_tune(text) catch mistake {
-      @draft = Draft { text, notes: chime.notes, mistake: mistake.message() }
-      return
-    }
-
-    @draft = Draft { text, notes: typed }
+    @draft.type(text)
+    @notes_when_typed = chime.notes
+    typed = read_tune(text) catch _ { return }
+    @notes_when_typed = typed
     workshop.update_by_typing(locks.after_typing(chime, typed))
   }
-
-  live mistake = @draft?.mistake else ""
 
   <label class="notes">
     "Notes: press the grid, or type them here"
@@ -149,10 +146,16 @@ view NotesField(chime: Chime) {
       spellcheck="false"
       aria-invalid={not @mistake.is_empty()}
       aria-describedby="notes-mistake"
-      value={@draft?.text else spell(chime.notes)}
+      value={@draft.text}
       on.input={enter(value)}
-      on.blur={if @mistake.is_empty() { @draft = none }}
+      on.keydown={@draft.press(event)}
+      on.blur={if @mistake.is_empty() { @draft.finish() }}
     />
   </label>
   <p class="mistake danger" id="notes-mistake" role="alert">{@mistake}</p>
+}
+
+fn mistake_in(text: Str) -> Text {
+  _ = read_tune(text) catch mistake { return mistake.message() }
+  ""
 }

@@ -1,11 +1,12 @@
 // The field for the most steps that the barrel may have, and whether the chimes fit in them.
 import ../rules/room { Fit, max_room, read_room }
+import ../state/undoing
 import ../state/workshop
 
 pub view RoomField() {
   live limit = workshop.current.room
   live written = @limit.map(steps => "{steps}") else ""
-  var draft: Text? = none
+  live draft = undoing.draft(@written)
   var is_refused = false
 
   // A refusal says which room stands, so it goes when Undo or another clock changes that.
@@ -16,12 +17,12 @@ pub view RoomField() {
   }
 
   fn type(text: Str) {
-    @draft = text
+    @draft.type(text)
     @is_refused = false
   }
 
   fn enter() {
-    text = @draft.take() else return
+    text = @draft.finish() else return
     typed = read_room(text) catch _ {
       @is_refused = true
       return
@@ -39,8 +40,9 @@ pub view RoomField() {
         placeholder="No limit"
         autocomplete="off"
         aria-describedby="room-refusal"
-        value={@draft else @written}
+        value={@draft.text}
         on.input={type(value)}
+        on.keydown={@draft.press(event)}
         on.keydown.enter={enter()}
         on.blur={enter()}
       />
