@@ -1,0 +1,74 @@
+// One press of Copy pinning sheet is enough, whatever is going on above it.
+import test_tabs { BrowserTab, css, open_blank_tab, wait }
+import ../state/belfry { Belfry }
+import ./clocks { enter_room }
+import ./listener { Listener }
+
+with test_tabs, Belfry = Listener {}
+
+const button = "Copy pinning sheet"
+const room = "Room, in steps"
+
+table Device | width: Int | height: Int {
+  laptop     | 1280       | 800
+  desktop    | 1920       | 1080
+  phone      | 390        | 800
+}
+
+fn open_castle(device: Device) -> BrowserTab {
+  tab = open_blank_tab()
+  if device == :phone { tab.add_touch_screen() }
+  tab.resize(device.width, device.height)
+  tab.visit("/")
+  wait(1s)
+  tab
+}
+
+// Scrolls down until the target is just in view, and holds it for a tenth of a second.
+fn press(tab: BrowserTab, device: Device, target: Str) {
+  tab.hover(css(".totals"))
+  tab.scroll_by(css(".totals"), 0.0, tab.bounding_box(target).y + 60.0 - F64(device.height))
+  if device == :phone {
+    tab.finger_down(target, 20.0, 10.0)
+    wait(100ms)
+    tab.finger_up()
+  } else {
+    tab.point_at(target, 20.0, 10.0)
+    tab.pointer_down()
+    wait(100ms)
+    tab.pointer_up()
+  }
+}
+
+fn heading(tab: BrowserTab) -> Text? { tab.copied().map(sheet => "{sheet.lines()[0]}") }
+
+fn said(tab: BrowserTab) -> Text { tab.texts(css(".toast")).join("").replace(" ×", "") }
+
+test "a room that's typed over one with a plan is copied for at one press" {
+  device = each(Device.all)
+  tab = open_castle(device)
+  enter_room(tab, "33")
+  wait(1s)
+  tab.type(room, "45")
+  press(tab, device, button)
+  expect heading(tab) == "Barrel: 45 steps" and said(tab).starts_with("Copied the pinning sheet.")
+}
+
+test "a room that's typed and too small is explained at one press" {
+  device = each(Device.all)
+  tab = open_castle(device)
+  tab.type(room, "33")
+  press(tab, device, button)
+  expect heading(tab) is none and said(tab) == "Nothing was copied. The chimes are 6 steps over."
+}
+
+test "a press says that the room was refused, though the refusal is off the screen" {
+  tab = open_castle(:phone)
+  tab.type(room, "48 steps")
+  press(tab, :phone, button)
+  expect heading(tab) == "Barrel: 39 steps" and tab.value(room) == ""
+  expect said(tab)
+    == "Copied the pinning sheet. The room that you typed was refused, so the sheet has 39 steps."
+  toast = tab.bounding_box(css(".toast"))
+  expect 0.0 <= toast.y and toast.y + toast.height <= 800.0
+}
