@@ -37,6 +37,16 @@ async function pressCopy() {
   return { took, said: toast.textContent, copied: window.copied }
 }
 
+// And this, which has the clipboard leave each press unanswered, as a slow one would.
+function pressTwiceMore() {
+  let writes = 0
+  navigator.clipboard.writeText = () => new Promise(() => writes++)
+  const button = Array.from(document.querySelectorAll("button"))
+    .find(it => it.textContent.trim() === "Copy pinning sheet")
+  for (const delay of [0, 100]) setTimeout(() => button.click(), delay)
+  return new Promise(resolve => setTimeout(() => resolve(writes), 500))
+}
+
 function expectPlays(sheet, room) {
   const [heading, ...lines] = sheet.split("\n")
   assert.equal(heading, `Barrel: ${room} steps`)
@@ -69,6 +79,10 @@ await withSite(process.env.SITE, async visit => {
   assert.equal(impossible.copied, undefined)
 
   assert.match((await ask(90, false)).said, /^This browser wouldn’t copy the pinning sheet\./)
+
+  const inTab = await visit(fitClipboard, { chimes }, true)
+  await inTab(pressCopy)
+  assert.equal(await inTab(pressTwiceMore), 2, "a press isn't dropped while another waits")
 })
 
 console.log("ok: the fullest clock's sheets play, and a refusal is explained")

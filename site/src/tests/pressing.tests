@@ -72,3 +72,43 @@ test "a press says that the room was refused, though the refusal is off the scre
   toast = tab.bounding_box(css(".toast"))
   expect 0.0 <= toast.y and toast.y + toast.height <= 800.0
 }
+
+type Way = mouse | finger | key
+
+const copied = "Copied the pinning sheet."
+const refused = "The room that you typed was refused"
+const over = "Nothing was copied. The chimes are 6 steps over."
+
+// The room that stands, what's typed over it, the steps of the right sheet, and how the message
+// ends. With Enter, the page is still working out a plan as the press begins.
+const stories: List<(Str, Str, Int?, Str)> = [
+  ("33", "", 39, copied),
+  ("33", "39", 39, copied),
+  ("20", "33", none, over),
+  ("45", "33\n", none, over),
+  ("45", "0", 45, "{refused}, so the sheet has 45 steps."),
+  ("", "161\n", 39, "{refused}, so the sheet has 39 steps."),
+  ("33", "lots", none, "{over} {refused}."),
+]
+
+test "any press copies the sheet for the room that then stands, or says why there's none" {
+  set_time_limit(240s)
+  way = each(Way.all)
+  (standing, typing, steps, ending) = each(stories)
+  device = if way == :finger { Device.phone } else { Device.laptop }
+  tab = open_castle(device)
+  enter_room(tab, standing)
+  wait(1s)
+  tab.type(room, typing.trim())
+  if typing.ends_with("\n") { tab.press("enter") }
+  if way == :key { tab.press_in(button, "enter") } else { press(tab, device, button) }
+  expect heading(tab) == steps.map(count => "Barrel: {count} steps")
+  expect said(tab).ends_with(ending) and tab.count(css(".toast")) == 1
+}
+
+test "a press on one of the chart's rows isn't lost either" {
+  tab = open_castle(:laptop)
+  tab.type(room, "33")
+  press(tab, :laptop, css(".tune.color-3"))
+  expect tab.value("Name") == "Half hour" and tab.is_visible("The chimes are 6 steps over.")
+}
