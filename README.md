@@ -70,6 +70,9 @@ It's written in Stet, whose pages are experimental. It has only been tried in Ch
 - **The pinning sheet** gives the barrel's steps, then each bell's pins from C up to C', then the
   number, name, start and length of each chime that has notes. Steps count from 1. The page says
   that it was copied, or that the browser refused, or why there's no sheet.
+- **Each press of Copy pinning sheet copies a sheet for the room that then stands, or says why it
+  didn't.** That includes a room that was typed and not yet entered. While a room's refusal is
+  showing, the message also says that it was refused, and how many steps the sheet has.
 - **With no limit the sheet is the chart's barrel, and with a room it has exactly that many steps.**
   Those that the chimes don't need are blank, at the end. All else goes by the smallest barrel.
 - **Copying a sheet** changes nothing that's saved, adds nothing to Undo, and doesn't interrupt the
@@ -153,6 +156,7 @@ state/ or views/, so the rest is only tested:
 - That a barrel pinned from the sheet's words plays each chime, what the page says about copying, and
   that copying leaves the day, Undo and what's saved alone. test/sheet.mjs asks the built site for
   the sheets of ten full chimes, which take under 50 ms, and has a stand-in clipboard refuse one.
+- That one press of Copy pinning sheet is enough, by mouse, finger or key, as a plan comes or goes.
 - That the chart and the note grid have an arrow on each side where there's more, and only there.
 - That the page goes on while a plan is worked out. test/fullest.mjs plays and edits ten full chimes
   in the built site meanwhile. Their plan takes about a second and a half.
@@ -190,6 +194,8 @@ No test judges whether the bells sound good, or uses a real sound device.
   chart. If the room is too small for that, they go all the way round it, with no step to spare.
 - **Chimes that fit may still have no sheet,** if no barrel of exactly that size can play them.
   `C G C G C` has a sheet for 2 steps, for 4, and for 5 or more, but none for 3.
+- While the chart or a card is held down, a room that was being typed waits to take effect, and new
+  cards or a new plan wait to show, so that nothing moves from under the press.
 - A name is on one line of the sheet, with each run of spaces as one, as the list shows it.
 - Pressing an arrow beside the chart or the note grid scrolls it by half its width.
 - A rest takes a step like any note, and has no pin.

@@ -6,6 +6,7 @@ import ../rules/edits { Suggestion }
 import ../rules/notes { Locks }
 import ../rules/plans { Line }
 import ../rules/room { Room }
+import ./pressing
 import ./workshop
 
 data Findings { tunes: Tunes, locks: List<Locks>, suggestions: List<Suggestion> }
@@ -50,6 +51,7 @@ task search {
 
   (tunes, locks) = (workshop.tunes, workshop.locks)
   found = await worker.run(() => edits.suggest(tunes, locks)) else edits.suggest(tunes, locks)
+  await pressing.wait_for_end()
   @findings = Findings { tunes, locks, suggestions: found }
 }
 
@@ -58,6 +60,7 @@ task make_plan {
 
   asked = @problem else return
   lines = await worker.run(() => solve(asked)) else solve(asked)
+  await pressing.wait_for_end()
   @planned = Planned { problem: asked, lines }
 }
 

@@ -1,27 +1,40 @@
 // Copying the pinning sheet, to take to the bench.
 import widgets/toasts
 import ../rules/sheet { NoSheet }
+import ./room_entry
 import ./workshop
 
-pub action copy_sheet() {
-  skip if running
+const room_refused = "The room that you typed was refused"
 
+pub action copy_sheet() {
+  overlap if running
+
+  // The field may not have been left yet, and its refusal may be off the screen.
+  room_entry.enter()
+  is_refused = room_entry.is_refused
+  aside = if is_refused { " {room_refused}." } else { "" }
   barrel = sheet.barrel_for(workshop.current) catch reason {
-    toasts.show("Nothing was copied. {explain(reason)}", kind: :error, duration: 10s)
+    toasts.show("Nothing was copied. {explain(reason)}{aside}", kind: :error, duration: 10s)
     return
   }
 
-  is_as_charted = barrel.only_adds_blanks_to(workshop.barrel)
+  var cautions = ""
+  if not barrel.only_adds_blanks_to(workshop.barrel) {
+    cautions += " It differs from the chart, since blank steps would break a chime that crosses "
+      + "the seam."
+  }
+
+  if is_refused {
+    cautions += " {room_refused}, so the sheet has {barrel.size().with_noun("step", "steps")}."
+  }
+
   if not await Clipboard.write(sheet.write(workshop.current.chimes, barrel)) {
-    toasts.show("This browser wouldn’t copy the pinning sheet.", kind: :error)
-  } else if is_as_charted {
-    toasts.show("Copied the pinning sheet.", kind: :success)
+    toasts.show("This browser wouldn’t copy the pinning sheet.{aside}", kind: :error)
   } else {
     toasts.show(
-      "Copied the pinning sheet. It differs from the chart, since blank steps would break a chime "
-        + "that crosses the seam.",
-      kind: :success,
-      duration: 10s,
+      "Copied the pinning sheet.{cautions}",
+      kind: if is_refused { :warning } else { :success },
+      duration: if cautions.is_empty() { 5s } else { 10s },
     )
   }
 }

@@ -112,3 +112,18 @@ test "a press on one of the chart's rows isn't lost either" {
   press(tab, :laptop, css(".tune.color-3"))
   expect tab.value("Name") == "Half hour" and tab.is_visible("The chimes are 6 steps over.")
 }
+
+test "nor is one on a card as the page gets shorter, and the room is entered before it" {
+  tab = open_castle(:desktop)
+  enter_room(tab, "33")
+  wait(1s)
+  tab.type(room, "45")
+  tab.scroll_by(css(".totals"), 0.0, 9000.0)
+  tab.point_at(css(".suggestions li:first-child button", text: "Apply"), 20.0, 10.0)
+  tab.pointer_down()
+  wait(1s)
+  tab.pointer_up()
+  expect tab.is_visible("The chimes fit, with 10 steps spare.")
+  tab.press("control+z")
+  expect tab.is_visible("The chimes fit, with 6 steps spare.")
+}

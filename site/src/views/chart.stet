@@ -4,6 +4,7 @@ import ../rules/notes
 import ../rules/sharing { Arc }
 import ../state/bench
 import ../state/player
+import ../state/pressing
 import ../state/workshop
 import ./sideways { Sideways }
 
@@ -29,7 +30,12 @@ pub view Chart() {
   live height = rows_top + @arcs.size * row_height
 
   if @size == 0 { return }
-  <section class="panel" aria-label="The barrel, unrolled">
+  <section
+    class="panel"
+    aria-label="The barrel, unrolled"
+    on.pointerdown={pressing.begin()}
+    on.mouseup={pressing.end()}
+  >
     <header>
       <h2>"The barrel, unrolled"</h2>
       <p class="muted">"Each column is one step. Chimes that share a column share its pin."</p>

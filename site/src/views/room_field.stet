@@ -1,36 +1,9 @@
 // The field for the most steps that the barrel may have, and whether the chimes fit in them.
-import ../rules/room { Fit, max_room, read_room }
-import ../state/undoing
+import ../rules/room { Fit, max_room }
+import ../state/room_entry
 import ../state/workshop
 
 pub view RoomField() {
-  live limit = workshop.current.room
-  live written = @limit.map(steps => "{steps}") else ""
-  live draft = undoing.draft(@written)
-  var is_refused = false
-
-  // A refusal says which room stands, so it goes when Undo or another clock changes that.
-  task drop_stale_refusal {
-    restart on @limit
-
-    @is_refused = false
-  }
-
-  fn type(text: Str) {
-    @draft.type(text)
-    @is_refused = false
-  }
-
-  fn enter() {
-    text = @draft.finish() else return
-    typed = read_room(text) catch _ {
-      @is_refused = true
-      return
-    }
-
-    workshop.set_room(typed)
-  }
-
   <div class="room">
     <label>
       "Room, in steps"
@@ -40,20 +13,23 @@ pub view RoomField() {
         placeholder="No limit"
         autocomplete="off"
         aria-describedby="room-refusal"
-        value={@draft.text}
-        on.input={type(value)}
-        on.keydown={@draft.press(event)}
-        on.keydown.enter={enter()}
-        on.blur={enter()}
+        value={room_entry.draft.text}
+        on.input={room_entry.type(value)}
+        on.keydown={room_entry.draft.press(event)}
+        on.keydown.enter={room_entry.enter()}
+        on.blur={room_entry.leave()}
       />
     </label>
     <p class="fit" class.over={workshop.fit is some(:over(_))} role="status">
       {verdict(workshop.fit)}
     </p>
     <p class="refusal danger" id="room-refusal" role="alert">
-      if @is_refused {
+      if room_entry.is_refused {
         "The room must be a whole number from 1 to {max_room}, or blank. "
-        if @limit is none { "There’s still no limit." } else { "It’s still {@written}." }
+        match workshop.current.room {
+          none => "There’s still no limit."
+          some(limit) => "It’s still {limit}."
+        }
       }
     </p>
   </div>

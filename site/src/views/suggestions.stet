@@ -3,6 +3,7 @@ import ../rules/edits { Edit, Suggestion }
 import ../rules/notes { Note, Tune, max_notes }
 import ../state/advisor
 import ../state/player
+import ../state/pressing
 import ../state/workshop
 
 const most_shown = 4
@@ -15,6 +16,8 @@ pub view Suggestions() {
     id="suggestions"
     aria-label="Suggestions"
     tabindex="-1"
+    on.pointerdown={pressing.begin()}
+    on.mouseup={pressing.end()}
   >
     <header>
       <h2>"One note from a smaller barrel"</h2>
