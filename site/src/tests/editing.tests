@@ -1,5 +1,6 @@
 import test_tabs { BrowserTab, css, open_tab }
 import ../state/belfry { Belfry }
+import ./clocks { daily_chimes, open_clock }
 import ./listener { Listener }
 
 with test_tabs, Belfry = Listener {}
@@ -83,4 +84,24 @@ test "removing every chime leaves a bare barrel" {
   for _ in 0..8 { tab.click("Remove this chime") }
   expect tab.is_visible("The barrel is bare. Add a chime, and write its tune here.")
   expect tab.texts(css(".totals dd")) == ["0", "0", "0"]
+}
+
+fn flat_refusal(flat: Str) -> Text {
+  "There are no flats, so there’s no “{flat}” bell. Use C D E F G A B C', and - for a rest."
+}
+
+fn tune_on_barrel(tab: BrowserTab) -> Text { tab.texts(css(".tune .letter")).join(" ") }
+
+test "a pasted flat is refused, and the tune stays as it was" {
+  (text, flat) = each(("F G A Bb C'", "Bb"), ("C Eb G", "Eb"))
+  tab = open_clock(daily_chimes([("12:00", "C")]))
+  tab.press_in("Notes", "control+a")
+  tab.paste("Notes", text)
+  expect tab.texts(css(".mistake")) == [flat_refusal(flat)] and tune_on_barrel(tab) == "C"
+}
+
+test "a typed flat is refused, and the tune keeps what came before its b" {
+  tab = open_clock(daily_chimes([("12:00", "C")]))
+  tab.type("Notes", "F G A Bb C'")
+  expect tab.texts(css(".mistake")) == [flat_refusal("Bb")] and tune_on_barrel(tab) == "F G A B"
 }
