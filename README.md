@@ -17,6 +17,7 @@ It's written in Stet, whose pages are experimental. It has only been tried in Ch
 - **Play the day** runs from dawn to dawn. Drag the slider, or press a mark above it, to skip about.
 - **Write a chime** on the grid, or type it as in `C E G - C'`, where `-` is a rest. It can have
   sixteen notes on eight bells, and rings once a day or at one of the quarters of each hour.
+  There are no sharps or flats.
 - **Read the barrel** end on, where a chime's number is its start mark, or unrolled at the foot of
   the page.
 - **Shrink it** with a suggestion. Each is on a card, and you can hear it before you apply it.
@@ -34,6 +35,9 @@ It's written in Stet, whose pages are experimental. It has only been tried in Ch
   hand, and the second takes no room.
 - **Rests at a tune's ends take room,** and so does a chime of only rests, since a tune is
   reproduced exactly.
+- **A small `b` straight after a capital from A to G is a flat,** and is refused as a sharp is. Every
+  other `b` is the bell. So `bb` and `BB` are two notes, and a flat that's written as `eb` or `EB` is
+  read as two notes too.
 - **Undo lasts until a reload,** or until another tab changes the chimes.
 - **Ctrl+Z takes back only the latest change or typing that still stands,** and Ctrl+Shift+Z redoes
   it. They do what the Undo and Redo buttons do, wherever the cursor is. But if the latest thing is

@@ -49,11 +49,13 @@ pub fn sounding(notes: [Note]) -> [Note] {
   notes[first..last + 1]
 }
 
-pub type Misspelling = not_a_bell(Char) | too_long(Int)
+pub type Misspelling = not_a_bell(Char) | flat(letter: Char) | too_long(Int)
 
 pub fn Misspelling.message(self) -> Text {
+  advice = "Use C D E F G A B C', and - for a rest."
   match self {
-    :not_a_bell(char) => "There’s no “{char}” bell. Use C D E F G A B C', and - for a rest."
+    :not_a_bell(char) => "There’s no “{char}” bell. {advice}"
+    :flat(letter) => "There are no flats, so there’s no “{letter}b” bell. {advice}"
     :too_long(count) => "That’s {count} notes, and a chime can have {max_notes}."
   }
 }
@@ -61,9 +63,13 @@ pub fn Misspelling.message(self) -> Text {
 pub fn spell(notes: [Note]) -> Text { notes.map(note => note.letter).join(" ") }
 
 // Reads what `spell` writes. Letters can be in either case, and spaces and commas are optional.
+// But a small b straight after a capital is a flat, which no bell is.
 pub fn read_tune(text: Str) -> Tune fails Misspelling {
-  var notes = List<Note>()
-  for char in text.upper_ascii().chars {
+  var notes = List<Note>(), previous: Char = ' '
+  for written in text.chars {
+    if written == 'b' and previous is 'A'..='G' { fail Misspelling.flat(previous) }
+    previous = written
+    char = written.upper_ascii()
     if char.is_space() or char == ',' { continue }
 
     // A phone's keyboard types a curly apostrophe.
