@@ -119,3 +119,27 @@ test "copying by keyboard leaves the day, Undo and what's saved as they were" {
   expect tab.is_visible("Pause") and tab.is_disabled("Undo")
   expect tab.stored_keys(:unsent) == [] and tab.stored_keys(:local) == []
 }
+
+const warning =
+  "With this room, the pinning sheet differs from the chart. Take both the pins and the "
+    + "start marks from the sheet."
+
+test "a sheet that differs is warned of before it's copied, long after, and after a reload" {
+  tab = open_tab("/")
+  enter_room(tab, each("40", "45", "160"))
+  expect tab.is_visible(warning)
+  tab.click(button)
+  wait(1m)
+  expect tab.is_visible(warning) and tab.count(css(".toast")) == 0
+  tab.reload()
+  expect tab.is_visible(warning)
+  enter_room(tab, each("", "39", "33"))
+  expect not tab.is_visible(warning)
+}
+
+test "there's no warning for a chart with blanks at its end, or when there's no sheet" {
+  (spelled, limit) = each(("C E G", "12"), ("C G C G C", "3"))
+  tab = open_clock(daily_chimes([("12:00", spelled)]))
+  enter_room(tab, limit)
+  expect tab.is_visible(button) and not tab.is_visible(warning)
+}
