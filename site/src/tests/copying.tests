@@ -1,5 +1,5 @@
 import test_tabs { BrowserTab, becomes_true, css, open_tab, wait }
-import ../rules/notes { bells }
+import ../rules/notes { Note, bells, spell }
 import ../state/belfry { Belfry }
 import ./clocks { daily_chimes, enter_room, open_clock }
 import ./listener { Listener, heard }
@@ -21,19 +21,25 @@ fn said(tab: BrowserTab, words: Str) -> Bool {
   tab.is_visible(words) and tab.count(css(".toast")) == 1
 }
 
-// What someone would copy out of the chart by hand, apart from the chimes' lengths.
-fn expect_as_charted(tab: BrowserTab, lines: [Text]) {
+// The pins and start marks, as someone would copy them out of the chart by hand.
+fn charted(tab: BrowserTab) -> List<Text> {
   pins = tab.texts(css(".chart .pin:not(.again) .letter"))
-  for row, bell in bells {
+  rows = bells.map(bell => {
     steps = List.filled_by(pins.size, at => at + 1).filter(step => pins[step - 1] == bell.letter)
-    expect lines[1 + row] == "Bell {bell.letter}: {steps.map(step => "{step}").join(", ")}"
-  }
+    listed = if steps.is_empty() { "none" } else { steps.map(step => "{step}").join(", ") }
+    "Bell {bell.letter}: {listed}"
+  })
 
   labels = tab.texts(css(".labels li > *"))
     .chunks(3)
     .map(label => "{label[0]}. {label[1]}: {label[2].replace("from step", "start")}")
 
-  expect lines[9..].map(line => "{line.cut_last(',').0}") == labels.sorted()
+  rows + labels.sorted()
+}
+
+// The same lines of a sheet, without the chimes' lengths.
+fn pins_and_starts(lines: [Text]) -> List<Text> {
+  lines[1..9] + lines[9..].map(line => "{line.cut_last(',').0}")
 }
 
 test "the castle's sheet is its chart, with no limit or with no steps spare" {
@@ -41,7 +47,7 @@ test "the castle's sheet is its chart, with no limit or with no steps spare" {
   enter_room(tab, each("", "39"))
   lines = sheet(tab)
   expect lines[0] == "Barrel: 39 steps" and lines[14] == "6. Lunch: start 9, length 8"
-  expect_as_charted(tab, lines)
+  expect pins_and_starts(lines) == charted(tab)
   expect said(tab, copied)
 }
 
@@ -53,7 +59,7 @@ test "the sheet is for the room, and the page still goes by the smallest barrel"
   tab.type("Room, in steps", "12")
   lines = sheet(tab)
   expect lines[0] == "Barrel: 12 steps" and tab.texts(css(".ring .size")) == ["9"]
-  expect_as_charted(tab, lines)
+  expect pins_and_starts(lines) == charted(tab)
   expect said(tab, copied)
 }
 
@@ -78,7 +84,7 @@ test "chimes that are over have no sheet until the plan is applied" {
   tab.click("Apply the plan")
   lines = sheet(tab)
   expect lines[0] == "Barrel: 33 steps"
-  expect_as_charted(tab, lines)
+  expect pins_and_starts(lines) == charted(tab)
 }
 
 test "chimes that fit have no sheet if no barrel of that size can play them" {
@@ -142,4 +148,23 @@ test "there's no warning for a chart with blanks at its end, or when there's no 
   tab = open_clock(daily_chimes([("12:00", spelled)]))
   enter_room(tab, limit)
   expect tab.is_visible(button) and not tab.is_visible(warning)
+}
+
+// With only a few kinds of note, tunes often cross the seam.
+type Few = Note where it is :rest | :c | :g
+type Phrase = List<Few> where 1 <= it.size <= 5
+type Phrases = List<Phrase> where 1 <= it.size <= 3
+
+test "the page warns just when the sheet's pins or start marks aren't the chart's" (
+  phrases: Phrases,
+  extra: u8,
+) {
+  set_time_limit(240s)
+  spelled = phrases.map(phrase => spell(phrase.map(note => note)))
+  tab = open_clock(daily_chimes(spelled.map(notes => ("12:00", notes[..]))))
+  size = tab.count(css(".chart .pin:not(.again)"))
+  enter_room(tab, "{max(size - 1 + extra % 6, 1)}")
+  is_warned = tab.is_visible(warning)
+  lines = sheet(tab)
+  expect is_warned == (not lines.is_empty() and pins_and_starts(lines) != charted(tab))
 }
