@@ -79,6 +79,9 @@ It's written in Stet, whose pages are experimental. It has only been tried in Ch
   showing, the message also says that it was refused, and how many steps the sheet has.
 - **With no limit the sheet is the chart's barrel, and with a room it has exactly that many steps.**
   Those that the chimes don't need are blank, at the end. All else goes by the smallest barrel.
+- **The page warns that the sheet differs from the chart exactly when it does,** by the chart's
+  button, and says to take both the pins and the start marks from the sheet. There's no warning when
+  there's no sheet, or when it's just the chart with blanks at the end.
 - **Copying a sheet** changes nothing that's saved, adds nothing to Undo, and doesn't interrupt the
   day.
 
@@ -118,6 +121,9 @@ The barrel that a pinning sheet is for (sheet.stet, sized.stet):
   pinned. That can happen even when the chimes fit.
 - It's the chart's barrel with blanks added at the end, whenever that plays every tune. Otherwise its
   pins and start marks can differ from the chart's.
+- It's said to differ just when there's a sheet with a pin or a start mark that isn't the chart's.
+  Otherwise the chart's start marks play every tune on the sheet's pins. Showing the warning is only
+  tested.
 - If the room is more than the tunes need to stay off the seam, the extra steps are blank, at the
   end. A smaller room may have no blanks, even when the page says that steps are spare.
 - Each bell's list has just the steps with its pins, in rising order. Writing those lists and the

@@ -1,7 +1,7 @@
 // The pinning sheet, which is plain text to take to the bench.
-import ./barrel { Barrel, carries, plays_all, steps_needed }
+import ./barrel { Barrel, Tunes, carries, plays, plays_all, steps_needed }
 import ./notes { Note, bells }
-import ./room { fit }
+import ./room { Room, fit }
 import ./score { Chime, Score }
 
 // The chimes can fit in their room, and yet have no pinning of exactly that many steps.
@@ -24,6 +24,26 @@ pub fn barrel_for(score: Score) -> Barrel fails NoSheet {
   if Barrel.with_size(tunes, room) is some(pinned) { return pinned }
   if fit(steps_needed(tunes), room) is :over(steps) { fail NoSheet.over(steps) }
   fail NoSheet.no_pinning(room)
+}
+
+// Whether there's a sheet, and it's anything but the chart with blanks at the end. With no limit,
+// the sheet is the chart.
+pub fn differs_from_chart(tunes: Tunes, room: Room?) -> Bool {
+  claim if room is some(size) and Barrel.with_size(tunes, size) is some(sheet) {
+    chart = Barrel(tunes)
+    result == (sheet.starts != chart.starts
+      or any step, note in sheet.pins { note != (chart.pins.get(step) else :rest) })
+  } else {
+    not result
+  }
+
+  // Someone who isn't warned can pin from the sheet, and take the start marks from the chart.
+  claim if not result and room is some(size) and Barrel.with_size(tunes, size) is some(sheet) {
+    every i, tune in tunes { plays(sheet.pins, Barrel(tunes).starts[i], tune) }
+  }
+
+  sheet = Barrel.with_size(tunes, room else return false) else return false
+  not sheet.only_adds_blanks_to(Barrel(tunes))
 }
 
 pub fn write(chimes: [Chime], barrel: Barrel) -> Text {

@@ -6,6 +6,8 @@ import ./workshop
 
 const room_refused = "The room that you typed was refused"
 
+pub live differs_from_chart = sheet.differs_from_chart(workshop.tunes, workshop.limit)
+
 pub action copy_sheet() {
   overlap if running
 
@@ -19,7 +21,7 @@ pub action copy_sheet() {
   }
 
   var cautions = ""
-  if not barrel.only_adds_blanks_to(workshop.barrel) {
+  if @differs_from_chart {
     cautions += " It differs from the chart, since blank steps would break a chime that crosses "
       + "the seam."
   }

@@ -4,13 +4,12 @@ import ./pressing
 import ./undoing
 import ./workshop
 
-live limit = workshop.current.room
-pub live draft = undoing.draft(@limit.map(steps => "{steps}") else "")
+pub live draft = undoing.draft(workshop.limit.map(steps => "{steps}") else "")
 pub var is_refused = false
 
 // A refusal says which room stands, so it goes when Undo or another clock changes that.
 task drop_stale_refusal {
-  restart on @limit
+  restart on workshop.limit
 
   @is_refused = false
 }

@@ -35,8 +35,9 @@ pub var offered: Offer? = none
 pub live current = @saved.value
 pub live tunes = @current.tunes()
 pub live locks = @current.locks()
+pub live limit = @current.room
 pub live barrel = Barrel(@tunes)
-pub live fit: Fit? = @current.room.map(limit => room.fit(@barrel.size(), limit))
+pub live fit: Fit? = @limit.map(steps => room.fit(@barrel.size(), steps))
 pub live is_unreadable = @saved.is_unreadable or (@saved.found is none and @inherited.is_unreadable)
 pub live can_undo = @history.can_undo()
 pub live can_redo = @history.can_redo()
@@ -80,9 +81,9 @@ pub fn remove(id: Id) {
 // However many cards there are, this is one step to undo.
 pub fn apply(cards: [Suggestion]) { replace_all(plans.applied(@current, cards)) }
 
-pub fn set_room(limit: Room?) {
+pub fn set_room(steps: Room?) {
   var next = copy @current
-  next.room = limit
+  next.room = steps
   replace_all(next)
 }
 

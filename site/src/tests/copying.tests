@@ -12,6 +12,10 @@ const copied = "Copied the pinning sheet."
 const differs =
   "{copied} It differs from the chart, since blank steps would break a chime that crosses the seam."
 
+const warning =
+  "With this room, the pinning sheet differs from the chart. Take both the pins and the "
+    + "start marks from the sheet."
+
 fn sheet(tab: BrowserTab) -> List<Text> {
   tab.click(button)
   (tab.copied() else "").lines().map(line => "{line}")
@@ -73,7 +77,7 @@ test "the page says when the sheet had to differ from the chart" {
 test "a sheet that begins as the chart does, and then has more pins, differs too" {
   tab = open_clock(daily_chimes([("12:00", "C G C G C")]))
   enter_room(tab, "6")
-  expect sheet(tab)[1] == "Bell C: 1, 3, 5" and said(tab, differs)
+  expect sheet(tab)[1] == "Bell C: 1, 3, 5" and said(tab, differs) and tab.is_visible(warning)
 }
 
 test "chimes that are over have no sheet until the plan is applied" {
@@ -125,10 +129,6 @@ test "copying by keyboard leaves the day, Undo and what's saved as they were" {
   expect tab.is_visible("Pause") and tab.is_disabled("Undo")
   expect tab.stored_keys(:unsent) == [] and tab.stored_keys(:local) == []
 }
-
-const warning =
-  "With this room, the pinning sheet differs from the chart. Take both the pins and the "
-    + "start marks from the sheet."
 
 test "a sheet that differs is warned of before it's copied, long after, and after a reload" {
   tab = open_tab("/")

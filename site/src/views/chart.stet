@@ -39,11 +39,21 @@ pub view Chart() {
     <header>
       <h2>"The barrel, unrolled"</h2>
       <p class="muted">"Each column is one step. Chimes that share a column share its pin."</p>
-      <button class="small" on.click={bench.copy_sheet()}>
+      <button
+        class="small"
+        aria-describedby={if bench.differs_from_chart { "sheet-differs" } else { none }}
+        on.click={bench.copy_sheet()}
+      >
         <Icon name={icons.clipboard_list}/>
         "Copy pinning sheet"
       </button>
     </header>
+    if bench.differs_from_chart {
+      <p class="alert warning" id="sheet-differs">
+        "With this room, the pinning sheet differs from the chart. "
+        "Take both the pins and the start marks from the sheet."
+      </p>
+    }
     <Sideways class="scroller" tabindex="0" role="group" aria-label="Pinning chart">
       <div class="sheet">
         <Labels arcs={@arcs}/>

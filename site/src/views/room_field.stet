@@ -26,7 +26,7 @@ pub view RoomField() {
     <p class="refusal danger" id="room-refusal" role="alert">
       if room_entry.is_refused {
         "The room must be a whole number from 1 to {max_room}, or blank. "
-        match workshop.current.room {
+        match workshop.limit {
           none => "There’s still no limit."
           some(limit) => "It’s still {limit}."
         }
