@@ -25,7 +25,7 @@ It's written in Stet, whose pages are experimental. It has only been tried in Ch
 - **Lock the notes** that you want spared, with the padlocks above the grid.
 - **Copy pinning sheet,** by the unrolled chart, gives each bell's steps as text for the bench.
 - Your chimes are saved in the browser, and **Copy link** shares them. Undo goes back 200 steps. A
-  link or an example asks before it replaces chimes of your own.
+  link or an example asks before it replaces chimes of your own, even just after a crash.
 
 ## The owner's rules
 
@@ -189,7 +189,8 @@ state/ or views/, so the rest is only tested:
   its usual loudness.
 - That Ctrl+Z takes back just the last thing done, from any field.
 - Reading typed notes and a typed room, saving, Undo and links. test/crash.mjs kills Chromium a few
-  seconds after a change, and finds the change when it's reopened.
+  seconds after a change, and finds the change when it's reopened. test/link.mjs reopens it at a
+  link, and finds the question.
 
 Saved chimes and links are checked each time that they're read, and refused if they break a limit.
 The page says so in either case.

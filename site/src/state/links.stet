@@ -22,6 +22,7 @@ task open_link {
   fragment = router.fragment()
   if not fragment.starts_with(link.prefix) { return }
   if link.read(fragment) is some(sent) {
+    await workshop.wait_for_latest_save()
     workshop.offer(:link(sent))
   } else {
     toasts.show("That link is damaged, so your chimes were left alone.", kind: :error)

@@ -87,6 +87,10 @@ pub fn set_room(steps: Room?) {
   replace_all(next)
 }
 
+// After a crash, the page opens on an older save, and the latest comes back a moment later. Nothing
+// says when there's none to come, but storage does that job before it answers for any file.
+pub fn wait_for_latest_save() { _ = await Storage.get_file("chimes") }
+
 // Undo doesn't outlast the tab, so someone's own chimes are only replaced if they agree.
 pub fn offer(other: Offer) {
   if other.score() == @current { return }
