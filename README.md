@@ -215,8 +215,8 @@ No test judges whether the bells sound good, or uses a real sound device.
 - An edit changes, adds or drops one note. Each chime offers its best allowed one, and the best four
   of those are shown. A tie goes to the edit that's least noticeable: the smallest move in pitch,
   then a change to or from a rest, then a dropped note, then an added one. Savings don't add up.
-- A refused room is put back in its field. A room or a lock, like any change, starts over the chime
-  that's ringing.
+- A refused room is put back in its field. A room or a lock, like any change, stops a chime that's
+  rung alone, and starts over one that's ringing in the day.
 - Clearing a tune's last note on the grid is a change by hand, so the rests that led up to it go
   even if they're locked.
 - A line of a plan is heard on the barrel that the plan has reached by that line.
@@ -257,5 +257,7 @@ leaves these parts:
 - extra/sortable, since the page chooses the order round the barrel.
 - extra/zoomable, since the chart only needs to scroll sideways.
 - widgets/list_keys, since each lock is an ordinary button with its own Tab stop.
+- `shortcuts.Listener`, which leaves Ctrl+Z in a field to the browser. The page only has that widget
+  name the keys.
 - `dialog.confirm`, which declines by itself when a link is pasted into an open tab. The page asks
   with an `AlertDialog` instead.

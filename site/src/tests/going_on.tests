@@ -110,3 +110,13 @@ test "setting the clock back rings the finished chime again" {
   wait(6s)
   expect heard() == "C D E G C D E G G A A B B"
 }
+
+test "a change stops a chime that's rung alone" {
+  tab = open_clock(daily_chimes([("06:30", "C D E G")]))
+  tab.set_frame_rate(20)
+  tab.click("Ring it")
+  expect becomes_true(5s, () => heard() == "C D")
+  tab.click("Lock note 1")
+  wait(5s)
+  expect heard() == "C D"
+}
