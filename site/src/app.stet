@@ -15,11 +15,7 @@ import ./views/toolbar { Toolbar }
 with Belfry = WebAudio {}
 
 view Page() {
-  <div
-    class="page dark"
-    on.keydown={undoing.press(event)}
-    on.beforeinput={await undoing.divert(event)}
-  >
+  <div class="page dark" on.keydown={undoing.press(event)} on.beforeinput={undoing.divert(event)}>
     <header class="masthead">
       <hgroup>
         <h1>"One Barrel for Every Chime"</h1>

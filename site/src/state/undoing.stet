@@ -1,6 +1,5 @@
 // Ctrl+Z and Ctrl+Shift+Z. They're never left to the browser, whose one history for all the fields
 // knows nothing of the changes that came after the typing.
-import browser
 import widgets/shortcuts
 import ./workshop
 
@@ -15,14 +14,17 @@ pub fn press(key: KeyEvent) {
   if keys == undo_keys { workshop.undo_change() } else { workshop.redo_change() }
 }
 
-// The browser's own Undo can still be asked for, as from its menus. That becomes a press of the
-// keys where the cursor is, and so does nothing behind a dialog.
+// The browser's own Undo can still be asked for, from its menus or in a dialog. The event comes from
+// the field that was last typed in, whose `draft` hears it first.
 pub fn divert(input: TextEvent) {
-  if input.input_type is not "historyUndo" | "historyRedo" { return }
+  if input.input_type != "historyUndo" { return }
   input.prevent_default()
-  is_redo = input.input_type == "historyRedo"
-  keys = KeyboardEvent("keydown", key: "z", ctrl_key: true, shift_key: is_redo, bubbles: true)
-  if document.active_element is some(focused) { _ = await focused.dispatch_event(keys) }
+  if may_undo(input) { workshop.undo_change() }
+}
+
+// Like the Undo button, it's out of reach while the page is asking a question.
+fn may_undo(input: TextEvent) -> Bool {
+  input.input_type == "historyUndo" and workshop.offered is none
 }
 
 // Typing that a field shows in place of what's `written`. It may have changed nothing that Undo
@@ -62,7 +64,13 @@ pub helper draft(written: Text) {
     key.stop_propagation()
   }
 
-  // These two give false if they leave the key to the page.
+  pub fn divert(input: TextEvent) {
+    if not may_undo(input) or not take_back() { return }
+    input.prevent_default()
+    input.stop_propagation()
+  }
+
+  // These two give false if they leave the job to the page.
   fn take_back() -> Bool {
     // Typing that has changed the chime is a step to undo, like any other.
     if workshop.is_typing { finish() }

@@ -148,6 +148,7 @@ view NotesField(chime: Chime) {
       aria-describedby="notes-mistake"
       value={@draft.text}
       on.input={enter(value)}
+      on.beforeinput={@draft.divert(event)}
       on.keydown={@draft.press(event)}
       on.blur={if @mistake.is_empty() { @draft.finish() }}
     />

@@ -15,6 +15,7 @@ pub view RoomField() {
         aria-describedby="room-refusal"
         value={room_entry.draft.text}
         on.input={room_entry.type(value)}
+        on.beforeinput={room_entry.draft.divert(event)}
         on.keydown={room_entry.draft.press(event)}
         on.keydown.enter={room_entry.enter()}
         on.blur={room_entry.leave()}
