@@ -31,8 +31,9 @@ pub fn barrel_for(score: Score) -> Barrel fails NoSheet {
 pub fn differs_from_chart(tunes: Tunes, room: Room?) -> Bool {
   claim if room is some(size) and Barrel.with_size(tunes, size) is some(sheet) {
     chart = Barrel(tunes)
-    result == (sheet.starts != chart.starts
-      or any step, note in sheet.pins { note != (chart.pins.get(step) else :rest) })
+    result
+      == (sheet.starts != chart.starts
+        or any step, note in sheet.pins { note != (chart.pins.get(step) else :rest) })
   } else {
     not result
   }

@@ -14,8 +14,8 @@ pub fn press(key: KeyEvent) {
   if keys == undo_keys { workshop.undo_change() } else { workshop.redo_change() }
 }
 
-// The browser's own Undo can still be asked for, from its menus or in a dialog. The event comes from
-// the field that was last typed in, whose `draft` hears it first.
+// The browser's own Undo can still be asked for, from its menus or in a dialog. The event comes
+// from the field that was last typed in, whose `draft` hears it first.
 pub fn divert(input: TextEvent) {
   if input.input_type != "historyUndo" { return }
   input.prevent_default()

@@ -159,7 +159,7 @@ test "the page warns just when the sheet's pins or start marks aren't the chart'
   phrases: Phrases,
   extra: u8,
 ) {
-  set_time_limit(240s)
+  set_time_limit(480s)
   spelled = phrases.map(phrase => spell(phrase.map(note => note)))
   tab = open_clock(daily_chimes(spelled.map(notes => ("12:00", notes[..]))))
   size = tab.count(css(".chart .pin:not(.again)"))

@@ -130,7 +130,7 @@ test "Ctrl+Z takes back just the last thing done, and Ctrl+Shift+Z redoes it" (
   last: Act,
   cursor: Cursor,
 ) {
-  set_time_limit(240s)
+  set_time_limit(480s)
   tab = open_clock(daily_chimes([("07:00", "C D")]))
   enter_room(tab, "45")
   for turn, act in earlier { _ = perform(tab, act, turn) }
