@@ -150,6 +150,17 @@ test "there's no warning for a chart with blanks at its end, or when there's no 
   expect tab.is_visible(button) and not tab.is_visible(warning)
 }
 
+test "the warning comes with a tune that crosses the seam, and goes when that's undone" {
+  tab = open_clock(daily_chimes([("12:00", "C E G")]))
+  enter_room(tab, "12")
+  expect not tab.is_visible(warning)
+  tab.type("Notes", "C E G C")
+  expect tab.texts(css(".ring .size")) == ["3"] and tab.is_visible(warning)
+  expect sheet(tab)[..2] == ["Barrel: 12 steps", "Bell C: 1, 4"]
+  tab.press("control+z")
+  expect tab.value("Notes") == "C E G" and not tab.is_visible(warning)
+}
+
 // With only a few kinds of note, tunes often cross the seam.
 type Few = Note where it is :rest | :c | :g
 type Phrase = List<Few> where 1 <= it.size <= 5

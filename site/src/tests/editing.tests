@@ -79,6 +79,16 @@ test "chimes can be added until there are ten" {
   expect tab.is_visible("10 of 10") and tab.is_disabled("The clock is full")
 }
 
+test "a new chime is set for noon, and takes the next number that no chime is named by" {
+  tab = open_tab("/")
+  for button in ["Add a chime", "Edit Open the gates", "Remove this chime", "Add a chime"] {
+    tab.click(button)
+  }
+
+  expect tab.texts(css(".chimes strong"))[7..] == ["Chime 9", "Chime 10"]
+  expect tab.texts(css(".chimes time"))[7..] == ["12:00", "12:00"]
+}
+
 test "removing every chime leaves a bare barrel" {
   tab = open_tab("/")
   for _ in 0..8 { tab.click("Remove this chime") }

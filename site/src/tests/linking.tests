@@ -18,6 +18,19 @@ test "a friend who opens a copied link gets the same chimes, and keeps their own
   expect theirs.value("Notes") == "G" and theirs.count(css("dialog")) == 0
 }
 
+test "a link to the chimes that are already here asks nothing, and leaves nothing to undo" {
+  first = open_tab("/")
+  first.type("Name", "Mine")
+  first.click("Copy link")
+  expect first.is_visible("Copied a link to these chimes.")
+  (_, some(fragment)) = (first.copied() else "").cut('#') else panic("the link has a fragment")
+  first.close()
+
+  tab = open_tab("/#{fragment}")
+  expect tab.value("Name") == "Mine" and tab.count(css("dialog")) == 0
+  expect tab.is_disabled("Undo") and tab.address() == "/"
+}
+
 test "a link asks before it replaces chimes that were written here" {
   address = "/#{link.write(Example.westminster.score())}"
   tab = open_tab("/")

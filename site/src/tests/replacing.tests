@@ -59,6 +59,12 @@ test "an example gives way to another clock with no question" {
   expect names(tab) == names_in(:nursery) and tab.count(css("dialog")) == 0
 }
 
+test "the page names the example that it has opened, and says how to go back" {
+  tab = ask_for(:nursery, :menu, open_tab("/"))
+  expect tab.is_visible("Opened “The nursery wing”. Undo brings back the chimes that you had.")
+  expect tab.texts(css(".totals dd")) == ["48", "38", "10"]
+}
+
 const unreadable_notice =
   "The chimes that were saved in this browser can’t be read. A change here will take their place."
 

@@ -1,7 +1,7 @@
 // Ctrl+Z and Ctrl+Shift+Z, wherever the cursor is.
 import test_tabs { BrowserTab, css, open_tab }
 import ../state/belfry { Belfry }
-import ./clocks { daily_chimes, enter_room, open_clock }
+import ./clocks { daily_chimes, enter_room, locked_notes, open_clock }
 import ./listener { Listener }
 
 with test_tabs, Belfry = Listener {}
@@ -13,6 +13,18 @@ fn castle_with_room() -> BrowserTab {
   tab = open_tab("/")
   enter_room(tab, "45")
   tab
+}
+
+test "Undo goes back 200 changes, and no further" {
+  set_time_limit(480s)
+  tab = open_tab("/")
+  for _ in 0..201 { tab.click("Lock note 1") }
+  for _ in 0..200 {
+    expect tab.is_enabled("Undo")
+    tab.click("Undo")
+  }
+
+  expect tab.is_disabled("Undo") and locked_notes(tab) == [1]
 }
 
 test "Ctrl+Z in a new chime's name takes back the chime, and leaves the room" {
