@@ -5,6 +5,7 @@ import { mkdtemp, readFile, rm } from "node:fs/promises"
 import { createServer } from "node:http"
 import { tmpdir } from "node:os"
 import { extname, join } from "node:path"
+import { fitHelpers } from "./in_tab.mjs"
 
 const types = { ".html": "text/html", ".js": "text/javascript", ".css": "text/css" }
 
@@ -62,7 +63,10 @@ async function openTab(send, url, prepare, args) {
   const { targetId } = await send("Target.createTarget", { url: "about:blank" })
   const { sessionId } = await send("Target.attachToTarget", { targetId, flatten: true })
   await send("Page.enable", {}, sessionId)
-  await send("Page.addScriptToEvaluateOnNewDocument", { source: call(prepare, args) }, sessionId)
+  for (const source of [call(fitHelpers, []), call(prepare, args)]) {
+    await send("Page.addScriptToEvaluateOnNewDocument", { source }, sessionId)
+  }
+
   await send("Page.navigate", { url }, sessionId)
   return async (f, ...args) => {
     const options = { expression: call(f, args), awaitPromise: true, returnByValue: true }
@@ -76,7 +80,7 @@ async function openTab(send, url, prepare, args) {
 //
 // A session is given `visit(prepare, ...args)`, which opens the site in a new tab, where `prepare`
 // runs before the page does. That gives a function that runs another function in that tab, and
-// returns its answer.
+// returns its answer. Both can call the helpers in in_tab.mjs.
 export async function withSite(folder, ...sessions) {
   const server = await serve(folder)
   const url = `http://127.0.0.1:${server.address().port}/`
@@ -84,7 +88,7 @@ export async function withSite(folder, ...sessions) {
   try {
     for (const session of sessions) {
       const { browser, send, closed } = launch(profile)
-      const visit = (prepare, ...args) => openTab(send, url, prepare, args)
+      const visit = (prepare = () => {}, ...args) => openTab(send, url, prepare, args)
       const ended = closed.then(() => Promise.reject(new Error("Chromium ended")))
       try {
         await Promise.race([session(visit), ended])

@@ -4,35 +4,20 @@ import assert from "node:assert/strict"
 import { setTimeout as sleep } from "node:timers/promises"
 import { withSite } from "./chromium.mjs"
 
-// This runs in the tab, before the page.
-function fitHelpers() {
-  window.nameField = () => document.getElementById("chime-name")
-  window.waitFor = async isReady => {
-    for (let tries = 0; tries < 200 && !isReady(); tries++) {
-      await new Promise(resolve => setTimeout(resolve, 50))
-    }
-  }
-}
-
 // Chromium writes a page's first change to localStorage after five seconds, and then holds later
 // ones back for up to a minute.
 async function renameTwice(visit) {
-  const inTab = await visit(fitHelpers)
+  const inTab = await visit()
   for (const name of ["First thought", "Second thought"]) {
-    await inTab(async name => {
-      await waitFor(nameField)
-      nameField().value = name
-      nameField().dispatchEvent(new InputEvent("input", { bubbles: true }))
-    }, name)
-
+    await inTab(name => rename(name), name)
     await sleep(7000)
   }
 }
 
 async function findTheLaterName(visit) {
-  const inTab = await visit(fitHelpers)
+  const inTab = await visit()
   const name = await inTab(async () => {
-    await waitFor(() => nameField()?.value === "Second thought")
+    await waitFor(() => nameField()?.value === "Second thought", { seconds: 10 })
     return nameField().value
   })
 

@@ -11,28 +11,26 @@ const chimes = Array.from({ length: 10 }, (_, id) => (
 ))
 
 // This runs in the tab, before the page.
-function fitHelpers(score) {
-  localStorage.setItem("chimes", JSON.stringify(score))
-  window.texts = selector => Array.from(document.querySelectorAll(selector), it => it.textContent)
-  window.button = label => Array.from(document.querySelectorAll("button"))
-    .find(it => (it.ariaLabel ?? it.textContent.trim()) === label)
+function fitStopwatch(score) {
+  saveAsEarlierBuild(score)
 
   // Gives how long it waited, and the longest that the page was too busy to run a timer.
-  window.waitFor = async isReady => {
+  window.timeWaitFor = async isReady => {
     const began = performance.now()
     let last = began, stall = 0
-    do {
-      await new Promise(resolve => setTimeout(resolve, 10))
+    await pause(10)
+    await waitFor(() => {
       stall = Math.max(stall, performance.now() - last)
       last = performance.now()
-    } while (!isReady())
+      return isReady()
+    })
 
     return { took: last - began, stall }
   }
 }
 
 async function planWhilePlaying(visit) {
-  const inTab = await visit(fitHelpers, { chimes, room: 1 })
+  const inTab = await visit(fitStopwatch, { chimes, room: 1 })
   const seen = await inTab(async () => {
     await waitFor(() => button("Apply to " + texts(".suggestions strong")[0]))
     button("Play the day").click()
@@ -40,7 +38,7 @@ async function planWhilePlaying(visit) {
 
     // The first plan is likely still under way. It has to yield to one that spares this chime.
     button("Lock all").click()
-    const timing = await waitFor(() => texts(".chimes .locks").length && button("Apply the plan"))
+    const timing = await timeWaitFor(() => texts(".chimes .locks")[0] && button("Apply the plan"))
     const [names, promised] = [texts(".plan strong"), texts(".plan .after").at(-1)]
     const [clock, before] = texts(".caption time, .ring .size")
     button("Apply the plan").click()

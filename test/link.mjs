@@ -13,7 +13,7 @@ const link = `#clock=${Buffer.from(JSON.stringify(sent)).toString("base64url")}`
 
 // This runs in the tab, before the page. `stale` stands for all that a crash left in localStorage,
 // and then the disk is slow too: the first database takes over a second to open.
-function fitHelpers(fragment, stale) {
+function openAt(fragment, stale) {
   if (stale) {
     localStorage.clear()
     Object.assign(localStorage, stale)
@@ -30,50 +30,32 @@ function fitHelpers(fragment, stale) {
   }
 
   history.replaceState(null, "", `/${fragment}`)
-  window.texts = selector => Array.from(document.querySelectorAll(selector), it => it.textContent)
-  window.waitFor = async find => {
-    for (let tries = 0; tries < 200 && !find(); tries++) {
-      await new Promise(resolve => setTimeout(resolve, 50))
-    }
-
-    return find()
-  }
 }
 
 // So do these three, once the page is there.
-async function press(...labels) {
-  for (const label of labels) {
-    const button = await waitFor(() => [...document.querySelectorAll("button, [role=menuitem]")]
-      .find(it => (it.ariaLabel ?? it.textContent.trim()) === label && !it.disabled))
-    button.click()
-  }
-
-  await new Promise(resolve => setTimeout(resolve, 200))
+async function namesAfter(...labels) {
+  for (const label of labels) await click(label)
+  await pause(200)
   return texts(".chimes strong")
 }
 
-function renameFirst(name) {
-  const field = document.getElementById("chime-name")
-  field.value = name
-  field.dispatchEvent(new InputEvent("input", { bubbles: true }))
-}
-
-const readQuestion = () => waitFor(() => texts("dialog h2")[0])
+const readQuestion = () => waitFor(() => texts("dialog h2")[0], { seconds: 10 })
+const waitForFirst = name => waitFor(() => texts(".chimes strong")[0] === name, { seconds: 10 })
 
 // Chromium writes the nursery to localStorage after five seconds, and holds the new name back.
 async function renameInNursery(visit) {
-  const inTab = await visit(fitHelpers, "")
-  await inTab(press, "Start from", "The nursery wing")
+  const inTab = await visit(openAt, "")
+  await inTab(namesAfter, "Start from", "The nursery wing")
   await sleep(8000)
-  await inTab(renameFirst, "Mine")
+  await inTab(() => rename("Mine"))
   await sleep(10_000)
 }
 
 async function agree(visit) {
-  const inTab = await visit(fitHelpers, link)
+  const inTab = await visit(openAt, link)
   assert.equal(await inTab(readQuestion), "Open the chimes in this link?")
-  assert.deepEqual(await inTab(press, "Open them"), ["Sent"])
-  assert.deepEqual(await inTab(press, "Undo"), mine)
+  assert.deepEqual(await inTab(namesAfter, "Open them"), ["Sent"])
+  assert.deepEqual(await inTab(namesAfter, "Undo"), mine)
 }
 
 await withSite(process.env.SITE, renameInNursery, agree)
@@ -82,23 +64,23 @@ await withSite(process.env.SITE, renameInNursery, agree)
 for (const left of ["nothing", "the link's own chimes", "an example", "an earlier name"]) {
   const saves = { nothing: {} }
   async function write(visit) {
-    const inTab = await visit(fitHelpers, link)
+    const inTab = await visit(openAt, link)
     const note = async label => saves[label] = await inTab(() => ({ ...localStorage }))
-    await inTab(() => waitFor(() => texts(".chimes strong")[0] === "Sent"))
+    await inTab(waitForFirst, "Sent")
     await note("the link's own chimes")
-    await inTab(press, "Start from", "The nursery wing", "Open them")
+    await inTab(namesAfter, "Start from", "The nursery wing", "Open them")
     await note("an example")
-    await inTab(renameFirst, "First thought")
+    await inTab(() => rename("First thought"))
     await note("an earlier name")
-    await inTab(renameFirst, "Mine")
+    await inTab(() => rename("Mine"))
     await sleep(3000)
   }
 
   async function decline(visit) {
-    const inTab = await visit(fitHelpers, link, saves[left])
+    const inTab = await visit(openAt, link, saves[left])
     assert.equal(await inTab(readQuestion), "Open the chimes in this link?", `it left ${left}`)
-    await inTab(() => waitFor(() => texts(".chimes strong")[0] === "Mine"))
-    assert.deepEqual(await inTab(press, "Keep mine"), mine, `it left ${left}`)
+    await inTab(waitForFirst, "Mine")
+    assert.deepEqual(await inTab(namesAfter, "Keep mine"), mine, `it left ${left}`)
   }
 
   await withSite(process.env.SITE, write, decline)

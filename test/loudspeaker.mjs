@@ -10,7 +10,7 @@ const rate = 48_000
 // busy machine makes the same recording as an idle one. A real device's clock moves on a buffer at
 // a time, which is `tickMs`, and a real page gets to each frame up to `busyMs` after its time.
 function fitRecorder(chimes, rate, seconds, { tickMs = 1, busyMs = 0 } = {}) {
-  localStorage.setItem("chimes", JSON.stringify({ chimes }))
+  saveAsEarlierBuild({ chimes })
   let now = 0, lateness = 0, frames = new Map(), nextId = 1, recorder
   let outage = null, missedMs = 0
   window.requestAnimationFrame = callback => (frames.set(nextId, callback), nextId++)
@@ -54,9 +54,7 @@ function fitRecorder(chimes, rate, seconds, { tickMs = 1, busyMs = 0 } = {}) {
   })
 
   window.press = async label => {
-    const isIt = button => (button.ariaLabel ?? button.textContent.trim()) === label
-    while (!document.querySelector("button")) await settle()
-    Array.from(document.querySelectorAll("button")).find(isIt).click()
+    await click(label)
     await settle()
   }
 
@@ -306,7 +304,7 @@ async function muteSilencesWhatWasHeldBack(visit) {
       }
 
       // The page's timers go by the real clock.
-      await new Promise(resolve => setTimeout(resolve, 100))
+      await pause(100)
       await runUntil(1.2)
       await releaseSound()
       return [1 + steps.indexOf("hold") / 200, await recording()]

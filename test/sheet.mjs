@@ -13,7 +13,7 @@ const chimes = middles.map((middle, id) => (
 
 // This runs in the tab, before the page.
 function fitClipboard(score, isAllowed) {
-  localStorage.setItem("chimes", JSON.stringify(score))
+  saveAsEarlierBuild(score)
   document.execCommand = () => false
   navigator.clipboard.writeText = async text => {
     if (!isAllowed) throw new DOMException("Write permission denied.", "NotAllowedError")
@@ -23,28 +23,24 @@ function fitClipboard(score, isAllowed) {
 
 // So does this, once the page is there.
 async function pressCopy() {
-  const found = async find => {
-    while (!find()) await new Promise(resolve => setTimeout(resolve, 10))
-    return find()
-  }
-
-  const button = await found(() => Array.from(document.querySelectorAll("button"))
-    .find(it => it.textContent.trim() === "Copy pinning sheet"))
+  const copy = await waitFor(() => button("Copy pinning sheet"))
   const began = performance.now()
-  button.click()
+  copy.click()
   const took = performance.now() - began
-  const toast = await found(() => document.querySelector(".toast"))
+  const toast = await waitFor(() => document.querySelector(".toast"))
   return { took, said: toast.textContent, copied: window.copied }
 }
 
 // And this, which has the clipboard leave each press unanswered, as a slow one would.
-function pressTwiceMore() {
+async function pressTwiceMore() {
   let writes = 0
   navigator.clipboard.writeText = () => new Promise(() => writes++)
-  const button = Array.from(document.querySelectorAll("button"))
-    .find(it => it.textContent.trim() === "Copy pinning sheet")
-  for (const delay of [0, 100]) setTimeout(() => button.click(), delay)
-  return new Promise(resolve => setTimeout(() => resolve(writes), 500))
+  for (const ms of [100, 400]) {
+    button("Copy pinning sheet").click()
+    await pause(ms)
+  }
+
+  return writes
 }
 
 function expectPlays(sheet, room) {
