@@ -68,12 +68,17 @@ async function openTab(send, url, prepare, args) {
   }
 
   await send("Page.navigate", { url }, sessionId)
-  return async (f, ...args) => {
+  async function inTab(f, ...args) {
     const options = { expression: call(f, args), awaitPromise: true, returnByValue: true }
     const { result, exceptionDetails } = await send("Runtime.evaluate", options, sessionId)
     if (exceptionDetails) throw new Error(result.description)
     return result.value
   }
+
+  // Only real typing goes in the browser's own history, and only a real command asks to undo it.
+  inTab.type = text => send("Input.insertText", { text }, sessionId)
+  inTab.sendKey = key => send("Input.dispatchKeyEvent", { type: "keyDown", ...key }, sessionId)
+  return inTab
 }
 
 // Each session gets a new run of the browser, with the same profile, and ends with it being killed.

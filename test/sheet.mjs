@@ -1,5 +1,5 @@
 #!/usr/bin/env node
-// Asks the built site for the sheets of ten full chimes, and has the browser refuse to copy one.
+// Asks the built site for the sheets of ten full chimes, and has the browser refuse to copy.
 import assert from "node:assert/strict"
 import { withSite } from "./chromium.mjs"
 
@@ -13,7 +13,7 @@ const chimes = middles.map((middle, id) => (
 
 // This runs in the tab, before the page.
 function fitClipboard(score, isAllowed) {
-  saveAsEarlierBuild(score)
+  if (score) saveAsEarlierBuild(score)
   document.execCommand = () => false
   navigator.clipboard.writeText = async text => {
     if (!isAllowed) throw new DOMException("Write permission denied.", "NotAllowedError")
@@ -22,13 +22,13 @@ function fitClipboard(score, isAllowed) {
 }
 
 // So does this, once the page is there.
-async function pressCopy() {
-  const copy = await waitFor(() => button("Copy pinning sheet"))
+async function pressCopy(label = "Copy pinning sheet") {
+  const copy = await waitFor(() => button(label))
   const began = performance.now()
   copy.click()
   const took = performance.now() - began
   const toast = await waitFor(() => document.querySelector(".toast"))
-  return { took, said: toast.textContent, copied: window.copied }
+  return { took, said: toast.textContent.replace(/×$/, ""), copied: window.copied }
 }
 
 // And this, which has the clipboard leave each press unanswered, as a slow one would.
@@ -79,6 +79,20 @@ await withSite(process.env.SITE, async visit => {
   const inTab = await visit(fitClipboard, { chimes }, true)
   await inTab(pressCopy)
   assert.equal(await inTab(pressTwiceMore), 2, "a press isn't dropped while another waits")
+})
+
+await withSite(process.env.SITE, async visit => {
+  const openCastle = () => visit(fitClipboard, null, false)
+  const linking = await openCastle()
+  assert.equal((await linking(pressCopy, "Copy link")).said, "This browser wouldn’t copy the link.")
+
+  const inTab = await openCastle()
+  await inTab(async () => (await waitFor(() => document.querySelector(".room input"))).focus())
+  await inTab.type("lots")
+  assert.equal(
+    (await inTab(pressCopy)).said,
+    "This browser wouldn’t copy the pinning sheet. The room that you typed was refused.",
+  )
 })
 
 console.log("ok: the fullest clock's sheets play, and a refusal is explained")
