@@ -1,8 +1,8 @@
 import widgets/toasts
 import widgets/tooltips
 import ./state/belfry { Belfry, WebAudio }
+import ./state/saving
 import ./state/undoing
-import ./state/workshop
 import ./views/barrel_panel { BarrelPanel }
 import ./views/chart { Chart }
 import ./views/chime_list { ChimeList }
@@ -26,7 +26,7 @@ view Page() {
       <Toolbar/>
     </header>
     <main>
-      if workshop.is_unreadable {
+      if saving.is_unreadable {
         <p class="alert warning" role="alert">
           "The chimes that were saved in this browser can’t be read. A change here will take their place."
         </p>

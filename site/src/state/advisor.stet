@@ -6,7 +6,9 @@ import ../rules/edits { Suggestion }
 import ../rules/notes { Locks }
 import ../rules/plans { Line }
 import ../rules/room { Room }
+import ./editing
 import ./pressing
+import ./selection
 import ./workshop
 
 data Findings { tunes: Tunes, locks: List<Locks>, suggestions: List<Suggestion> }
@@ -68,11 +70,11 @@ fn solve(asked: Problem) -> List<Line> { plans.make(asked.tunes, asked.locks, as
 
 pub fn accept(suggestion: Suggestion) {
   if @suggestions?.has(suggestion) != true { return }
-  workshop.select(workshop.current.chimes[suggestion.index].id)
-  workshop.apply([suggestion])
+  selection.choose(workshop.current.chimes[suggestion.index].id)
+  editing.apply([suggestion])
 }
 
 pub fn accept_plan() {
   lines = @plan else return
-  workshop.apply(lines.map(line => line.card))
+  editing.apply(lines.map(line => line.card))
 }

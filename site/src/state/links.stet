@@ -3,6 +3,8 @@ import browser
 import router
 import widgets/toasts
 import ../rules/link
+import ./offers
+import ./saving
 import ./workshop
 
 pub action copy_link() {
@@ -22,8 +24,8 @@ task open_link {
   fragment = router.fragment()
   if not fragment.starts_with(link.prefix) { return }
   if link.read(fragment) is some(sent) {
-    await workshop.wait_for_latest_save()
-    workshop.offer(:link(sent))
+    await saving.wait_for_latest()
+    offers.make(:link(sent))
   } else {
     toasts.show("That link is damaged, so your chimes were left alone.", kind: :error)
   }

@@ -1,5 +1,6 @@
 // What's typed for the room, until it's entered or refused.
 import ../rules/room { read_room }
+import ./editing
 import ./pressing
 import ./undoing
 import ./workshop
@@ -26,7 +27,7 @@ pub fn enter() {
     return
   }
 
-  workshop.set_room(typed)
+  editing.set_room(typed)
 }
 
 pub action leave() {

@@ -1,6 +1,8 @@
 // Ctrl+Z and Ctrl+Shift+Z. They're never left to the browser, whose one history for all the fields
 // knows nothing of the changes that came after the typing.
 import widgets/shortcuts
+import ./history
+import ./offers
 import ./workshop
 
 const undo_keys = "mod+z"
@@ -11,7 +13,7 @@ pub fn press(key: KeyEvent) {
   keys = shortcuts.keys_of(key)
   if keys != undo_keys and keys != redo_keys { return }
   key.prevent_default()
-  if keys == undo_keys { workshop.undo_change() } else { workshop.redo_change() }
+  if keys == undo_keys { history.undo_change() } else { history.redo_change() }
 }
 
 // The browser's own Undo can still be asked for, from its menus or in a dialog. The event comes
@@ -19,12 +21,12 @@ pub fn press(key: KeyEvent) {
 pub fn divert(input: TextEvent) {
   if input.input_type != "historyUndo" { return }
   input.prevent_default()
-  if may_undo(input) { workshop.undo_change() }
+  if may_undo(input) { history.undo_change() }
 }
 
 // Like the Undo button, it's out of reach while the page is asking a question.
 fn may_undo(input: TextEvent) -> Bool {
-  input.input_type == "historyUndo" and workshop.offered is none
+  input.input_type == "historyUndo" and offers.waiting is none
 }
 
 // Typing that a field shows in place of what's `written`. It may have changed nothing that Undo
@@ -73,7 +75,7 @@ pub helper draft(written: Text) {
   // These two give false if they leave the job to the page.
   fn take_back() -> Bool {
     // Typing that has changed the chime is a step to undo, like any other.
-    if workshop.is_typing { finish() }
+    if history.is_typing { finish() }
     if not @is_pending { return false }
     @taken_back = @typed.take()
     true

@@ -5,6 +5,7 @@ import ../rules/sharing { Arc }
 import ../state/bench
 import ../state/player
 import ../state/pressing
+import ../state/selection
 import ../state/workshop
 import ./sideways { Sideways }
 
@@ -127,7 +128,7 @@ view ChimeRow(arc: Arc, top: Int) {
     role="presentation"
     transform="translate({left_of(arc.start)} {top})"
     data-tip="{chime.title()}, from step {arc.start + 1}"
-    on.click={workshop.select(chime.id)}
+    on.click={selection.choose(chime.id)}
   >
     <rect class="bar" width={arc.length * step_width} height={bar_height} rx="5"/>
     for at, note in chime.notes key at {

@@ -3,17 +3,19 @@ import icons { Icon }
 import ../rules/barrel { max_tunes }
 import ../rules/score { Chime, clock_text }
 import ../rules/sharing
+import ../state/editing
 import ../state/player
+import ../state/selection
 import ../state/workshop
 
 fn add_chime() {
-  workshop.add_chime()
+  editing.add_chime()
   Window.focus("chime-name")
 }
 
 // On a phone the editor is below the list, where it might be missed.
 fn open_in_editor(chime: Chime) {
-  workshop.select(chime.id)
+  selection.choose(chime.id)
   if Window.matches_media("(max-width: 48rem)") { Window.scroll_into_view("editor") }
 }
 
@@ -36,7 +38,7 @@ pub view ChimeList() {
 }
 
 view Row(index: Size, chime: Chime) {
-  live is_selected = workshop.selected?.id == chime.id
+  live is_selected = selection.chime?.id == chime.id
 
   <li
     class="color-{chime.id}"

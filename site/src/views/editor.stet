@@ -4,14 +4,17 @@ import ../rules/day { first_hourly_time, hourly_curfew }
 import ../rules/locks
 import ../rules/notes { Tune, read_tune, spell }
 import ../rules/score { Chime, Repeat, clock_text, max_name_bytes, read_clock }
+import ../state/editing
+import ../state/history
 import ../state/player
+import ../state/selection
 import ../state/undoing
 import ../state/workshop
 import ./note_grid { NoteGrid }
 
 pub view Editor() {
   <section class="panel editor" id="editor" aria-label="Editor" tabindex="-1">
-    if workshop.selected is some(chime) {
+    if selection.chime is some(chime) {
       <ChimeForm key={chime.id} chime={chime}/>
     } else {
       <p class="empty">"The barrel is bare. Add a chime, and write its tune here."</p>
@@ -22,7 +25,7 @@ pub view Editor() {
 view ChimeForm(chime: Chime) {
   live number = (workshop.current.index_of(chime.id) else 0) + 1
 
-  <div class="form color-{chime.id}" on.focusout={workshop.finish_typing()}>
+  <div class="form color-{chime.id}" on.focusout={history.finish_typing()}>
     <div class="title">
       <span class="mark">"{@number}"</span>
       <input
@@ -31,7 +34,7 @@ view ChimeForm(chime: Chime) {
         maxlength="30"
         autocomplete="off"
         value={chime.name}
-        on.input={workshop.update_by_typing(Chime {
+        on.input={editing.update_by_typing(Chime {
           ..chime,
           name: value.first_bytes(max_name_bytes),
         })}
@@ -44,7 +47,7 @@ view ChimeForm(chime: Chime) {
         class="ghost icon"
         aria-label="Remove this chime"
         data-tip="Remove this chime"
-        on.click={workshop.remove(chime.id)}
+        on.click={editing.remove(chime.id)}
       >
         <Icon name={icons.trash}/>
       </button>
@@ -64,14 +67,14 @@ view AllLocks(chime: Chime) {
     <button
       class="small ghost"
       disabled={chime.notes.is_empty()}
-      on.click={workshop.update(locks.with_all_locks(chime, true))}
+      on.click={editing.update(locks.with_all_locks(chime, true))}
     >
       "Lock all"
     </button>
     <button
       class="small ghost"
       disabled={chime.notes.is_empty()}
-      on.click={workshop.update(locks.with_all_locks(chime, false))}
+      on.click={editing.update(locks.with_all_locks(chime, false))}
     >
       "Unlock all"
     </button>
@@ -81,7 +84,7 @@ view AllLocks(chime: Chime) {
 view Timing(chime: Chime) {
   <label>
     "Rings"
-    <select value={chime.repeat} on.change={workshop.update(Chime { ..chime, repeat: value })}>
+    <select value={chime.repeat} on.change={editing.update(Chime { ..chime, repeat: value })}>
       for repeat in Repeat.all {
         <option value={repeat.name}>{repeat.label}</option>
       }
@@ -101,7 +104,7 @@ view TimeField(chime: Chime) {
   fn enter(text: Str) {
     time = read_clock(text)
     if time is none { @draft.type("") } else { @draft.finish() }
-    workshop.update_by_typing(Chime { ..chime, time: time else chime.time })
+    editing.update_by_typing(Chime { ..chime, time: time else chime.time })
   }
 
   <label>
@@ -133,7 +136,7 @@ view NotesField(chime: Chime) {
     @notes_when_typed = chime.notes
     typed = read_tune(text) catch _ { return }
     @notes_when_typed = typed
-    workshop.update_by_typing(locks.after_typing(chime, typed))
+    editing.update_by_typing(locks.after_typing(chime, typed))
   }
 
   <label class="notes">

@@ -5,18 +5,18 @@ import icons { Icon }
 import ../rules/locks
 import ../rules/notes { Note, bells, max_notes }
 import ../rules/score { Chime }
+import ../state/editing
 import ../state/player
-import ../state/workshop
 import ./sideways { Sideways }
 
 fn toggle(chime: Chime, at: Size, bell: Note) {
   if chime.notes.get(at) != bell { player.tap(bell) }
-  workshop.update(locks.after_press(chime, at, bell))
+  editing.update(locks.after_press(chime, at, bell))
 }
 
 fn remove_step(chime: Chime, at: Size) {
   shorter = locks.after_edit(chime, :remove(at)) else return
-  workshop.update(shorter)
+  editing.update(shorter)
 }
 
 pub view NoteGrid(chime: Chime) {
@@ -48,7 +48,7 @@ view Column(chime: Chime, at: Size) {
         class="plain lock"
         aria-label="Lock note {at + 1}"
         aria-pressed={@is_locked}
-        on.click={workshop.update(locks.with_lock_toggled(chime, at))}
+        on.click={editing.update(locks.with_lock_toggled(chime, at))}
       >
         <Icon name={if @is_locked { icons.lock } else { icons.lock_open }}/>
       </button>

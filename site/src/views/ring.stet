@@ -2,6 +2,7 @@
 import math { tau }
 import ../rules/sharing { Arc }
 import ../state/player
+import ../state/selection
 import ../state/workshop
 
 const drum_radius = 118.0
@@ -88,13 +89,13 @@ view ChimeArc(arc: Arc, size: Size, width: F64) {
 
   <path
     class="arc color-{chime.id}"
-    class.selected={workshop.selected?.id == chime.id}
+    class.selected={selection.chime?.id == chime.id}
     class.ringing={player.note_of(chime.id) is not none}
     d={arc_path(lane_radius(arc, width), turns_to(F64(arc.start), size), sweep)}
     stroke-width={width * 0.55}
     role="presentation"
     data-tip={chime.title()}
-    on.click={workshop.select(chime.id)}
+    on.click={selection.choose(chime.id)}
   />
 }
 
