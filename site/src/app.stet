@@ -2,7 +2,7 @@ import widgets/toasts
 import widgets/tooltips
 import ./state/belfry { Belfry, WebAudio }
 import ./state/saving
-import ./state/undoing
+import ./state/undo_keys
 import ./views/barrel_panel { BarrelPanel }
 import ./views/chart { Chart }
 import ./views/chime_list { ChimeList }
@@ -15,7 +15,11 @@ import ./views/toolbar { Toolbar }
 with Belfry = WebAudio {}
 
 view Page() {
-  <div class="page dark" on.keydown={undoing.press(event)} on.beforeinput={undoing.divert(event)}>
+  <div
+    class="page dark"
+    on.keydown={undo_keys.key_in_page(event)}
+    on.beforeinput={undo_keys.input_in_page(event)}
+  >
     <header class="masthead">
       <hgroup>
         <h1>"One Barrel for Every Chime"</h1>

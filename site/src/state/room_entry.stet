@@ -1,11 +1,11 @@
 // What's typed for the room, until it's entered or refused.
 import ../rules/room { read_room }
+import ./drafts
 import ./editing
 import ./pressing
-import ./undoing
 import ./workshop
 
-pub live draft = undoing.draft(workshop.limit.map(steps => "{steps}") else "")
+pub live draft = drafts.draft(workshop.limit.map(steps => "{steps}") else "")
 pub var is_refused = false
 
 // A refusal says which room stands, so it goes when Undo or another clock changes that.

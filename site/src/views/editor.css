@@ -16,9 +16,9 @@
 
 .fields { display: flex; flex-wrap: wrap; gap: 0.4rem 0.6rem }
 label { color: var(--faint); font-size: 0.8rem }
-label input, label select { color: var(--ink); font-size: 0.95rem }
+label :global(input), label select { color: var(--ink); font-size: 0.95rem }
 .notes { flex: 1 1 100% }
-.notes input { font-family: var(--font-mono, monospace) }
+.notes :global(input) { font-family: var(--font-mono, monospace) }
 .mistake { flex: 1 1 100%; font-size: 0.85rem }
 .mistake:empty { position: absolute }
 .hours { align-self: end; padding-bottom: 0.4rem; color: var(--faint); font-size: 0.85rem }

@@ -4,12 +4,13 @@ import ../rules/day { first_hourly_time, hourly_curfew }
 import ../rules/locks
 import ../rules/notes { Tune, read_tune, spell }
 import ../rules/score { Chime, Repeat, clock_text, max_name_bytes, read_clock }
+import ../state/drafts
 import ../state/editing
 import ../state/history
 import ../state/player
 import ../state/selection
-import ../state/undoing
 import ../state/workshop
+import ./draft_input { DraftInput }
 import ./note_grid { NoteGrid }
 
 pub view Editor() {
@@ -99,7 +100,7 @@ view Timing(chime: Chime) {
 
 // A time that's half entered stays in the field until it's left, and doesn't change the chime.
 view TimeField(chime: Chime) {
-  live draft = undoing.draft(clock_text(chime.time))
+  live draft = drafts.draft(clock_text(chime.time))
 
   fn enter(text: Str) {
     time = read_clock(text)
@@ -109,39 +110,31 @@ view TimeField(chime: Chime) {
 
   <label>
     "At"
-    <input
-      type="time"
-      value={@draft.text}
-      on.input={enter(value)}
-      on.keydown={@draft.press(event)}
-      on.blur={@draft.finish()}
-    />
+    <DraftInput draft={@draft} type="time" on.input={enter(value)} on.blur={@draft.finish()}/>
   </label>
 }
 
 view NotesField(chime: Chime) {
-  live draft = undoing.draft(spell(chime.notes))
+  live draft = drafts.draft(spell(chime.notes))
   live mistake = mistake_in(@draft.text)
-  var notes_when_typed: Tune = []
 
   // The grid, Undo or a suggestion can change the notes, and the typing is then out of date.
   task drop_stale_draft {
     restart on chime.notes
 
-    if @notes_when_typed != chime.notes { @draft.finish() }
+    if not reads_as(@draft.text, chime.notes) { @draft.finish() }
   }
 
   fn enter(text: Str) {
     @draft.type(text)
-    @notes_when_typed = chime.notes
     typed = read_tune(text) catch _ { return }
-    @notes_when_typed = typed
     editing.update_by_typing(locks.after_typing(chime, typed))
   }
 
   <label class="notes">
     "Notes: press the grid, or type them here"
-    <input
+    <DraftInput
+      draft={@draft}
       aria-label="Notes"
       placeholder="C E G - C'"
       autocomplete="off"
@@ -149,14 +142,15 @@ view NotesField(chime: Chime) {
       spellcheck="false"
       aria-invalid={not @mistake.is_empty()}
       aria-describedby="notes-mistake"
-      value={@draft.text}
       on.input={enter(value)}
-      on.beforeinput={@draft.divert(event)}
-      on.keydown={@draft.press(event)}
       on.blur={if @mistake.is_empty() { @draft.finish() }}
     />
   </label>
   <p class="mistake danger" id="notes-mistake" role="alert">{@mistake}</p>
+}
+
+fn reads_as(text: Str, notes: Tune) -> Bool {
+  (read_tune(text) == notes) catch _ { false }
 }
 
 fn mistake_in(text: Str) -> Text {

@@ -9,7 +9,7 @@
 }
 
 label { color: var(--faint); font-size: 0.8rem }
-input { min-width: 0; color: var(--ink); font-size: 0.95rem }
+label :global(input) { min-width: 0; color: var(--ink); font-size: 0.95rem }
 
 /* These keep their height, or leaving the field would move whatever is being pressed. */
 .fit { display: grid; align-items: center; min-height: 2.5em; font-size: 0.9rem; line-height: 1.25 }

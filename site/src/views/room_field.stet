@@ -2,21 +2,20 @@
 import ../rules/room { Fit, max_room }
 import ../state/room_entry
 import ../state/workshop
+import ./draft_input { DraftInput }
 
 pub view RoomField() {
   <div class="room">
     <label>
       "Room, in steps"
-      <input
+      <DraftInput
+        draft={room_entry.draft}
         inputmode="numeric"
         enterkeyhint="done"
         placeholder="No limit"
         autocomplete="off"
         aria-describedby="room-refusal"
-        value={room_entry.draft.text}
         on.input={room_entry.type(value)}
-        on.beforeinput={room_entry.draft.divert(event)}
-        on.keydown={room_entry.draft.press(event)}
         on.keydown.enter={room_entry.enter()}
         on.blur={room_entry.leave()}
       />
