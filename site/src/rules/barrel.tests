@@ -1,5 +1,6 @@
 import sim
 import ./notes { spell, tune }
+import ./samples { RestOrCD }
 
 fn pinned(spelled: [Str]) -> Barrel { Barrel(spelled.map(tune)) }
 
@@ -25,9 +26,7 @@ test "the Westminster quarters fit on twenty steps, as they do in the real clock
   expect pinned([one, two + three, four + five + one, two + three + four + five]).size() == 20
 }
 
-// With only a few kinds of note, tunes often overlap.
-type Few = Note where it is :rest | :c | :d
-type ShortTune = List<Few> where it.size <= 5
+type ShortTune = List<RestOrCD> where it.size <= 5
 type FewTunes = List<ShortTune> where it.size <= 4
 
 fn widened(few: FewTunes) -> Tunes { few.map(notes => notes.map(note => note)) }

@@ -1,6 +1,6 @@
 import ./barrel { Barrel }
-import ./locks { starred }
 import ./notes { spell, tune }
+import ./samples { RestOrCD, as_heard, starred }
 
 expect apply(:change(1, :g), tune("C D E")) == tune("C G E")
 expect apply(:remove(0), tune("C D E")) == tune("D E")
@@ -75,12 +75,8 @@ test "making a suggested edit saves what it said" (few: FewTunes) {
   }
 }
 
-// With so few kinds of note, tunes are often one edit apart, or differ only by their rests.
-type Few = Note where it is :rest | :c | :d
-type PlainTune = List<Few> where it.size <= 4
+type PlainTune = List<RestOrCD> where it.size <= 4
 type PlainTunes = List<PlainTune> where it.size <= 4
-
-fn as_heard(notes: [Note]) -> Text { spell(notes).replace("-", " ").trim() }
 
 test "each tune saves the most that it can while it rings and sounds like no other" (
   few: PlainTunes,
@@ -100,7 +96,7 @@ test "each tune saves the most that it can while it rings and sounds like no oth
   }
 }
 
-type MarkedTune = List<(Few, Bool)> where it.size <= 4
+type MarkedTune = List<(RestOrCD, Bool)> where it.size <= 4
 type MarkedTunes = List<MarkedTune> where it.size <= 3
 
 // Whether the edit leaves each run of locked notes whole, going by the text of a tune in which each

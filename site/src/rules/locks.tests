@@ -1,11 +1,5 @@
 import ./notes { spell, tune }
-
-// A locked note has a star after it, as in "C* D E*".
-pub fn starred(text: Str) -> Chime {
-  words = text.words().list()
-  locks = List.filled_by(words.size, at => Size(at)).filter(at => words[at].ends_with("*"))
-  Chime { id: 0, name: "", notes: tune(text.replace("*", "")), locks }
-}
+import ./samples { RestOrC, chime_of, starred }
 
 expect with_lock_toggled(starred("C D E*"), 0) == starred("C* D E*")
 expect with_lock_toggled(starred("C* -* E*"), 1) == starred("C* - E*")
@@ -33,16 +27,8 @@ test "where the beginning and the end could both claim a note, the beginning has
   expect after_typing(starred("G* G*"), tune("G G G")) == starred("G* G* G")
 }
 
-// With so few kinds of note, the old and new tunes often share their ends.
-type Few = Note where it is :rest | :c
-type Marked = List<(Few, Bool)> where it.size <= 6
-type Typed = List<Few> where it.size <= 6
-
-fn chime_of(marked: [(Note, Bool)]) -> Chime {
-  starred(
-    marked.map(((note, is_locked)) => note.letter + if is_locked { "*" } else { "" }).join(" ")
-  )
-}
+type Marked = List<(RestOrC, Bool)> where it.size <= 6
+type Typed = List<RestOrC> where it.size <= 6
 
 test "typing agrees with moving the shared notes across one by one" (marked: Marked, typed: Typed) {
   var was: List<(Note, Bool)> = marked.map(((note, is_locked)) => (note, is_locked))

@@ -1,6 +1,7 @@
 import sim
 import ./examples { Example }
 import ./notes { spell }
+import ./samples { score_of }
 import ./score { Chime, Repeat, TimeOfDay }
 
 const castle = Example.castle.score()
@@ -23,14 +24,8 @@ test "the castle's day has every note, and takes under two minutes" {
 type BusyTime = TimeOfDay where it is 0 | 359 | 360 | 361 | 480 | 1185
 type Draft = List<(Tune, Repeat, BusyTime)> where it.size <= 5
 
-fn score_of(draft: Draft) -> Score {
-  var written = Score()
-  for (notes, repeat, time) in draft {
-    id = written.add("", 0) else panic("there's room")
-    written.update(Chime { id, name: "", notes, repeat, time })
-  }
-
-  written
+fn timed(draft: Draft) -> List<Chime> {
+  draft.map(((notes, repeat, time)) => Chime { id: 0, name: "", notes, repeat, time })
 }
 
 test "any day strikes what someone would who watched the clock and read the tunes" (draft: Draft) {
@@ -43,13 +38,13 @@ test "any day strikes what someone would who watched the clock and read the tune
   }
 
   expected.retain(note => note != :rest)
-  expect heard(rest_of_day(score_of(draft), Stance {})) == spell(expected)
+  expect heard(rest_of_day(score_of(timed(draft)), Stance {})) == spell(expected)
 }
 
 fn beats(strikes: [Strike]) -> List<Int> { strikes.map(strike => strike.time - strikes[0].time) }
 
 test "a rest takes a step, and an hourly chime is hurried after its first ringing" {
-  show = rest_of_day(score_of([(notes.tune("C D - E"), :on_the_hour, 0)]), Stance {})
+  show = rest_of_day(score_of(timed([(notes.tune("C D - E"), :on_the_hour, 0)])), Stance {})
   expect beats(show.strikes[0..3]) == [0, 340, 1020]
   for hour in 1..12 {
     expect beats(show.strikes[3 * hour..3 * hour + 3]) == [0, 130, 390]
@@ -58,7 +53,7 @@ test "a rest takes a step, and an hourly chime is hurried after its first ringin
 
 test "a chime isn't hurried because another has rung" {
   show = rest_of_day(
-    score_of([(notes.tune("C D"), :daily, 0), (notes.tune("E F"), :daily, 0)]),
+    score_of(timed([(notes.tune("C D"), :daily, 0), (notes.tune("E F"), :daily, 0)])),
     Stance {},
   )
   expect beats(show.strikes[2..4]) == [0, 340]
@@ -69,7 +64,7 @@ test "each strike comes just as its own pin reaches the hammers" (example: Examp
 }
 
 test "each strike of any chimes comes with its own pin" (draft: Draft, from: Stance) {
-  expect_pins_on_time(score_of(draft), from)
+  expect_pins_on_time(score_of(timed(draft)), from)
 }
 
 fn expect_pins_on_time(written: Score, from: Stance) {
@@ -98,7 +93,7 @@ test "neither the clock nor the barrel ever goes backward" (example: Example) {
 }
 
 test "nothing goes backward for any chimes" (draft: Draft) {
-  expect_forward(rest_of_day(score_of(draft), Stance {}), 200)
+  expect_forward(rest_of_day(score_of(timed(draft)), Stance {}), 200)
 }
 
 fn expect_forward(show: Performance, ticks: Int) {
@@ -124,7 +119,7 @@ test "only the struck bell's hammer rises, and it falls as the bell rings" {
 }
 
 test "the hammers keep time with any chimes" (draft: Draft) {
-  expect_hammers_on_time(rest_of_day(score_of(draft), Stance { minute: 12 * 60 }), 0.5)
+  expect_hammers_on_time(rest_of_day(score_of(timed(draft)), Stance { minute: 12 * 60 }), 0.5)
 }
 
 // Looks this many milliseconds to either side of each strike.
@@ -140,7 +135,7 @@ fn expect_hammers_on_time(show: Performance, margin: F64) {
 }
 
 test "a stop anywhere repeats no more than the chime that it cut short" (draft: Draft) {
-  written = score_of(draft)
+  written = score_of(timed(draft))
   show = rest_of_day(written, Stance {})
   if show.strikes.is_empty() { return }
   near = show.strikes[Sim.below(show.strikes.size)].time

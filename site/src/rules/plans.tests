@@ -1,8 +1,8 @@
 import ./barrel { Barrel }
 import ./edits { Edit, suggest }
 import ./examples { Example }
-import ./locks { starred, with_all_locks }
-import ./notes { Note, spell }
+import ./locks { with_all_locks }
+import ./samples { RestOrCDE, as_heard, chime_of, score_of }
 import ./score { Chime }
 
 fn outline(written: Score, limit: Room) -> List<(Text, Edit, Size)> {
@@ -35,27 +35,18 @@ test "it leaves locked chimes alone" {
     == [("Third quarter", :change(6, :e), 37), ("Open the gates", :change(0, :g), 35)]
 }
 
-// With so few kinds of note, tunes overlap, and are often an edit away from sounding the same.
-type Few = Note where it is :rest | :c | :d | :e
-type Marked = List<(Few, Bool)> where it.size <= 5
+type Marked = List<(RestOrCDE, Bool)> where it.size <= 5
 type Clock = List<Marked> where it.size <= 4
 type Tight = Int where 1 <= it <= 8
 
-fn score_of(clock: Clock) -> Score {
-  var written = Score()
-  for marked in clock {
-    id = written.add("", 0) else panic("there's room")
-    words = marked.map(((note, is_locked)) => note.letter + if is_locked { "*" } else { "" })
-    written.update(Chime { ..starred(words.join(" ")), id })
-  }
-
-  written
+fn chimes_in(clock: Clock) -> List<Chime> {
+  clock.map(marked => chime_of(marked.map(((note, is_locked)) => (note, is_locked))))
 }
 
 fn size_of(written: Score) -> Size { Barrel(written.tunes()).size() }
 
 test "a plan is what someone would get by applying the cards by hand" (clock: Clock, limit: Tight) {
-  written = score_of(clock)
+  written = score_of(chimes_in(clock))
   var by_hand = copy written, taken = List<(Suggestion, Size)>()
   while size_of(by_hand) > limit {
     cards = suggest(by_hand.tunes(), by_hand.locks())
@@ -69,16 +60,14 @@ test "a plan is what someone would get by applying the cards by hand" (clock: Cl
   expect applied(written, lines.map(line => line.card)) == by_hand
 }
 
-fn as_heard(chime: Chime) -> Text { spell(chime.notes).replace("-", " ").trim() }
-
 test "applying it keeps the locked notes, and keeps the chimes apart" (clock: Clock, limit: Tight) {
-  written = score_of(clock)
+  written = score_of(chimes_in(clock))
   after = applied(written, make(written.tunes(), written.locks(), limit).map(line => line.card))
   for index, was in written.chimes {
     now = after.chimes[index]
     expect now.locks.map(at => now.notes[at]) == was.locks.map(at => was.notes[at])
     if now != was {
-      expect after.chimes.count(other => as_heard(other) == as_heard(now)) == 1
+      expect after.chimes.count(other => as_heard(other.notes) == as_heard(now.notes)) == 1
     }
   }
 }

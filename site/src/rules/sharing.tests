@@ -1,5 +1,6 @@
 import ./barrel { Tunes }
 import ./notes { Note, spell, tune }
+import ./samples { RestOrCD }
 
 // These are pinned as E F G C D.
 const pair: Tunes = ["C D E F", "E F G C", "", "D E", "E F G C"].map(tune)
@@ -30,9 +31,7 @@ test "a tune that's in two others is said to be inside the one whose pins it use
   expect barrel.starts[2] == barrel.starts[1] + 1 and place(barrel, tunes, 2) == :inside(1)
 }
 
-// With only a few kinds of note, tunes often overlap.
-type Few = Note where it is :rest | :c | :d
-type ShortTune = List<Few> where it.size <= 6
+type ShortTune = List<RestOrCD> where it.size <= 6
 type FewTunes = List<ShortTune> where it.size <= 6
 
 test "what's said to be shared is what walking round from each start mark finds" (few: FewTunes) {

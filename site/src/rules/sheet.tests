@@ -1,28 +1,16 @@
 import ./examples { Example }
 import ./notes { Tune, tune }
 import ./room { Room }
+import ./samples { RestOrEitherC, score_of }
 
-fn clock(chimes: [(Str, Str)], limit: Room?) -> Score {
-  var written = Score()
-  written.room = limit
-  for (name, spelled) in chimes {
-    id = written.add(name, 0) else panic("there are at most ten chimes")
-    written.update(Chime { id, name, notes: tune(spelled) })
-  }
+fn named(name: Str, spelled: Str) -> Chime { Chime { id: 0, name, notes: tune(spelled) } }
 
-  written
-}
-
-fn example_in(example: Example, limit: Room?) -> Score {
-  var written = example.score()
-  written.room = limit
-  written
-}
+fn castle_with(room: Room?) -> Score { score_of(Example.castle.score().chimes, room) }
 
 fn sheet_of(written: Score) -> Text { write(written.chimes, barrel_for(written)) }
 
 test "the castle's sheet is its chart, with no limit or with no steps spare" {
-  expect sheet_of(example_in(:castle, each(none, some(39)))) == """
+  expect sheet_of(castle_with(each(none, some(39)))) == """
     Barrel: 39 steps
     Bell C: 3, 29
     Bell D: 2, 4, 11, 27, 28
@@ -45,12 +33,15 @@ test "the castle's sheet is its chart, with no limit or with no steps spare" {
 
 test "spare steps are blank at the end, and a chime with no notes keeps its number to itself" {
   limit: Room? = each(some(12), some(160), none)
-  five = clock(
-    [("Dawn", "C D E G"), ("Noon", "E G A B"), ("Tea", "D E"), ("Spare", ""), ("Dusk", "F - C'")],
-    limit,
-  )
+  chimes = [
+    named("Dawn", "C D E G"),
+    named("Noon", "E G A B"),
+    named("Tea", "D E"),
+    named("Spare", ""),
+    named("Dusk", "F - C'"),
+  ]
 
-  expect sheet_of(five) == """
+  expect sheet_of(score_of(chimes, limit)) == """
     Barrel: {limit else 9} steps
     Bell C: 4
     Bell D: 5
@@ -68,7 +59,7 @@ test "spare steps are blank at the end, and a chime with no notes keeps its numb
 }
 
 test "one unnamed note has one step, and no pins for the other bells" {
-  expect sheet_of(clock([(" ", "G")], none)) == """
+  expect sheet_of(score_of([named(" ", "G")])) == """
     Barrel: 1 step
     Bell C: none
     Bell D: none
@@ -83,12 +74,12 @@ test "one unnamed note has one step, and no pins for the other bells" {
 }
 
 test "a name stays on its line" {
-  expect sheet_of(clock([(" Thé  à\r\nBell C: 1 ", "- -")], none)).lines()[9..]
+  expect sheet_of(score_of([named(" Thé  à\r\nBell C: 1 ", "- -")])).lines()[9..]
     == ["1. Thé à Bell C: 1: start 1, length 2"]
 }
 
-expect barrel_for(example_in(:castle, 33)) fails NoSheet.over(6)
-expect barrel_for(clock([("Cuckoo", "C G C G C")], 3)) fails NoSheet.no_pinning(3)
+expect barrel_for(castle_with(33)) fails NoSheet.over(6)
+expect barrel_for(score_of([named("Cuckoo", "C G C G C")], 3)) fails NoSheet.no_pinning(3)
 
 fn number_in(text: Str) -> Int { text.to_int() else panic("it's a number") }
 
@@ -119,20 +110,18 @@ fn played_from(sheet: Str) -> (Int, List<Tune>) {
 
 test "a barrel that's pinned from the castle's sheet plays the castle, whatever its room" {
   limit = each(39..=160)
-  castle = example_in(:castle, limit)
+  castle = castle_with(limit)
   expect played_from(sheet_of(castle)) == (limit, castle.tunes())
 }
 
-// With only a few kinds of note, tunes often overlap.
-type Few = Note where it is :rest | :c | :high_c
-type ShortTune = List<Few> where it.size <= 8
+type ShortTune = List<RestOrEitherC> where it.size <= 8
 type FewTunes = List<ShortTune> where it.size <= 5
 
 test "a barrel that's pinned from any sheet plays each chime" (few: FewTunes, extra: u8) {
   // A phrase that's played twice overlaps itself, and so tends to cross the seam.
   times = each(1, 2)
   spelled = few.map(phrase => "{notes.spell(phrase.map(note => note))} ".repeat(times))
-  var written = clock(spelled.map(it => ("Chime", it[..])), none)
+  var written = score_of(spelled.map(it => named("Chime", it)))
   limit = max(steps_needed(written.tunes()) + extra % 6, 1)
   written.room = limit
   pinned = barrel_for(written) catch reason {

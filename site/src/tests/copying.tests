@@ -1,7 +1,8 @@
 import test_tabs { BrowserTab, becomes_true, css, open_tab, wait }
 import ../rules/notes { Note, bells, spell }
+import ../rules/samples { RestOrCG }
 import ../state/belfry { Belfry }
-import ./clocks { daily_chimes, enter_room, open_clock }
+import ./helpers { daily_chimes, enter_room, open_clock, said }
 import ./listener { Listener, heard }
 
 with test_tabs, Belfry = Listener {}
@@ -19,10 +20,6 @@ const warning =
 fn sheet(tab: BrowserTab) -> List<Text> {
   tab.click(button)
   (tab.copied() else "").lines().map(line => "{line}")
-}
-
-fn said(tab: BrowserTab, words: Str) -> Bool {
-  tab.is_visible(words) and tab.count(css(".toast")) == 1
 }
 
 // The pins and start marks, as someone would copy them out of the chart by hand.
@@ -52,7 +49,7 @@ test "the castle's sheet is its chart, with no limit or with no steps spare" {
   lines = sheet(tab)
   expect lines[0] == "Barrel: 39 steps" and lines[14] == "6. Lunch: start 9, length 8"
   expect pins_and_starts(lines) == charted(tab)
-  expect said(tab, copied)
+  expect said(tab) == copied
 }
 
 test "the sheet is for the room, and the page still goes by the smallest barrel" {
@@ -64,26 +61,26 @@ test "the sheet is for the room, and the page still goes by the smallest barrel"
   lines = sheet(tab)
   expect lines[0] == "Barrel: 12 steps" and tab.texts(css(".ring .size")) == ["9"]
   expect pins_and_starts(lines) == charted(tab)
-  expect said(tab, copied)
+  expect said(tab) == copied
 }
 
 test "the page says when the sheet had to differ from the chart" {
   tab = open_tab("/")
   enter_room(tab, "40")
   expect sheet(tab)[0] == "Barrel: 40 steps" and tab.texts(css(".ring .size")) == ["39"]
-  expect said(tab, differs)
+  expect said(tab) == differs
 }
 
 test "a sheet that begins as the chart does, and then has more pins, differs too" {
   tab = open_clock(daily_chimes([("12:00", "C G C G C")]))
   enter_room(tab, "6")
-  expect sheet(tab)[1] == "Bell C: 1, 3, 5" and said(tab, differs) and tab.is_visible(warning)
+  expect sheet(tab)[1] == "Bell C: 1, 3, 5" and said(tab) == differs and tab.is_visible(warning)
 }
 
 test "chimes that are over have no sheet until the plan is applied" {
   tab = open_tab("/")
   enter_room(tab, "33")
-  expect sheet(tab) == [] and said(tab, "Nothing was copied. The chimes are 6 steps over.")
+  expect sheet(tab) == [] and said(tab) == "Nothing was copied. The chimes are 6 steps over."
   wait(1s)
   tab.click("Apply the plan")
   lines = sheet(tab)
@@ -96,11 +93,9 @@ test "chimes that fit have no sheet if no barrel of that size can play them" {
   enter_room(tab, "3")
   tab.set_clipboard("Milk")
   expect sheet(tab) == ["Milk"]
-  expect said(
-    tab,
-    "Nothing was copied. The chimes only fit by crossing the seam, and no barrel of exactly 3 steps "
-      + "can play them.",
-  )
+  expect said(tab)
+    == "Nothing was copied. The chimes only fit by crossing the seam, and no barrel of exactly 3 steps "
+      + "can play them."
 }
 
 test "a bare barrel has no button" {
@@ -124,7 +119,7 @@ test "copying by keyboard leaves the day, Undo and what's saved as they were" {
   tab.click("Play the day")
   expect becomes_true(10s, () => heard() == "C E G")
   tab.press_in(button, each("enter", "space"))
-  expect said(tab, copied) and tab.is_focused(button)
+  expect said(tab) == copied and tab.is_focused(button)
   expect becomes_true(5s, () => heard() == "C E G C' G C'")
   expect tab.is_visible("Pause") and tab.is_disabled("Undo")
   expect tab.stored_keys(:unsent) == [] and tab.stored_keys(:local) == []
@@ -161,9 +156,7 @@ test "the warning comes with a tune that crosses the seam, and goes when that's 
   expect tab.value("Notes") == "C E G" and not tab.is_visible(warning)
 }
 
-// With only a few kinds of note, tunes often cross the seam.
-type Few = Note where it is :rest | :c | :g
-type Phrase = List<Few> where 1 <= it.size <= 5
+type Phrase = List<RestOrCG> where 1 <= it.size <= 5
 type Phrases = List<Phrase> where 1 <= it.size <= 3
 
 test "the page warns just when the sheet's pins or start marks aren't the chart's" (

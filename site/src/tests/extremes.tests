@@ -2,24 +2,23 @@ import json
 import random
 import test_tabs { BrowserTab, css, open_tab, wait }
 import ../rules/notes { Note }
+import ../rules/samples { score_of }
 import ../rules/score { Chime, Score }
 import ../state/belfry { Belfry }
-import ./clocks { enter_room }
+import ./helpers { enter_room, open_clock }
 import ./listener { Listener, heard }
 
 with test_tabs, Belfry = Listener {}
 
 // Ten hourly chimes of sixteen notes, with the longest names.
 fn open_fullest_clock() -> BrowserTab {
-  var fullest = Score(), dice = random.new(1)
-  while fullest.add("W".repeat(30), 0) is some(id) {
+  var dice = random.new(1)
+  chimes = List.filled_by(10, _ => {
     notes = List.filled_by(16, _ => Note.all[dice.below(Note.all.size)])
-    fullest.update(Chime { ..fullest.chimes[id], notes, repeat: :half_past })
-  }
+    Chime { id: 0, name: "W".repeat(30), notes, repeat: :half_past }
+  })
 
-  tab = open_tab("/")
-  tab.store(:unsent, "chimes", json.encode(fullest))
-  tab
+  open_clock(score_of(chimes))
 }
 
 test "the fullest clock gets its suggestions, and fits a phone while it plays" {

@@ -4,7 +4,7 @@ import random
 import test_tabs { BrowserTab, becomes_true, css, open_tab, wait }
 import ../rules/link
 import ../state/belfry { Belfry }
-import ./clocks { daily_chimes, open_clock }
+import ./helpers { daily_chimes, open_clock }
 import ./listener { Listener, heard }
 
 with test_tabs, Belfry = Listener {}

@@ -3,7 +3,7 @@
 import test_tabs { BrowserTab, becomes_true, css, wait }
 import ../rules/link
 import ../state/belfry { Belfry }
-import ./clocks { daily_chimes, open_clock }
+import ./helpers { daily_chimes, open_clock }
 import ./listener { Listener, heard }
 
 with test_tabs, Belfry = Listener {}

@@ -1,6 +1,7 @@
 import test_tabs { css, open_tab }
 import ../rules/examples { Example }
 import ../rules/link
+import ./helpers { copy_link }
 
 with test_tabs
 
@@ -8,10 +9,8 @@ test "a friend who opens a copied link gets the same chimes, and keeps their own
   mine = open_tab("/")
   mine.type("Name", "Réveil")
   mine.type("Notes", "B - A")
-  mine.click("Copy link")
-  (_, some(fragment)) = (mine.copied() else "").cut('#') else panic("the link has a fragment")
 
-  theirs = open_tab("/#{fragment}", browser: "friend")
+  theirs = open_tab(copy_link(mine), browser: "friend")
   expect theirs.value("Name") == "Réveil" and theirs.value("Notes") == "B - A"
   theirs.type("Notes", "G")
   theirs.reload()
@@ -21,12 +20,11 @@ test "a friend who opens a copied link gets the same chimes, and keeps their own
 test "a link to the chimes that are already here asks nothing, and leaves nothing to undo" {
   first = open_tab("/")
   first.type("Name", "Mine")
-  first.click("Copy link")
+  address = copy_link(first)
   expect first.is_visible("Copied a link to these chimes.")
-  (_, some(fragment)) = (first.copied() else "").cut('#') else panic("the link has a fragment")
   first.close()
 
-  tab = open_tab("/#{fragment}")
+  tab = open_tab(address)
   expect tab.value("Name") == "Mine" and tab.count(css("dialog")) == 0
   expect tab.is_disabled("Undo") and tab.address() == "/"
 }

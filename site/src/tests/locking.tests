@@ -1,6 +1,6 @@
 import test_tabs { BrowserTab, css, open_blank_tab, open_tab }
 import ../state/belfry { Belfry }
-import ./clocks { daily_chimes, locked_notes, open_clock }
+import ./helpers { daily_chimes, locked_notes, open_clock }
 import ./listener { Listener }
 
 with test_tabs, Belfry = Listener {}

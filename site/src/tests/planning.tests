@@ -1,6 +1,6 @@
 import test_tabs { BrowserTab, css, open_tab, wait }
 import ../state/belfry { Belfry }
-import ./clocks { daily_chimes, enter_room, locked_notes, open_clock }
+import ./helpers { copy_link, daily_chimes, enter_room, locked_notes, open_castle_with, open_clock }
 import ./listener { Listener, heard }
 
 with test_tabs, Belfry = Listener {}
@@ -16,13 +16,6 @@ fn outcome(tab: BrowserTab) -> Text { tab.texts(css(".outcome")).join("") }
 
 fn size_and_fit(tab: BrowserTab) -> List<Text> { tab.texts(css(".ring .size, .fit")) }
 
-fn castle_in(limit: Str) -> BrowserTab {
-  tab = open_tab("/")
-  enter_room(tab, limit)
-  wait(1s)
-  tab
-}
-
 const to_33: List<Text> = [
   "Feed the swans: Change note 5 from F to G: Leaves 35 steps",
   "Open the gates: Drop note 2, which is E: Leaves 34 steps",
@@ -31,13 +24,13 @@ const to_33: List<Text> = [
 
 test "there's a plan only while the chimes are over, and it's besides the cards" {
   limit = each("", "40", "39", "38")
-  tab = castle_in(limit)
+  tab = open_castle_with(limit)
   expect tab.count(css(".plan")) == (if limit == "38" { 1 } else { 0 })
   expect tab.count(css(".saving")) == 4
 }
 
 test "one press applies the plan, and one Undo takes it all back" {
-  tab = castle_in("33")
+  tab = open_castle_with("33")
   expect plan(tab) == to_33
   expect outcome(tab) == "This plan leaves 33 steps, so the chimes will fit your room of 33."
   tab.press_in("Apply the plan", "enter")
@@ -50,7 +43,7 @@ test "one press applies the plan, and one Undo takes it all back" {
 }
 
 test "a plan that falls short says so and can be applied, and the next starts afresh" {
-  tab = castle_in("29")
+  tab = open_castle_with("29")
   expect plan(tab)
     == to_33 + [
       "Third quarter: Drop note 4, which is A: Leaves 32 steps",
@@ -74,7 +67,7 @@ fn pins_on_show(tab: BrowserTab) -> List<Text?> {
 }
 
 test "a line is heard on the barrel that the plan has reached by then, and changes nothing" {
-  tab = castle_in("33")
+  tab = open_castle_with("33")
   tab.click("Hear the plan’s edit to Open the gates")
   tried = pins_on_show(tab)
   wait(8s)
@@ -90,7 +83,7 @@ test "a line is heard on the barrel that the plan has reached by then, and chang
 }
 
 test "the plan is withdrawn by a note, a lock or the room, but not by a name" {
-  tab = castle_in("33")
+  tab = open_castle_with("33")
   tab.type("Name", "X")
   expect plan(tab).size == 3
   match each(1, 2, 3) {
@@ -106,7 +99,7 @@ test "the plan is withdrawn by a note, a lock or the room, but not by a name" {
 }
 
 test "another tab's lock withdraws it too" {
-  (first, second) = (castle_in("35"), open_tab("/"))
+  (first, second) = (open_castle_with("35"), open_tab("/"))
   second.click("Edit Feed the swans")
   second.click("Lock all")
   wait(1s)
@@ -139,7 +132,7 @@ fn expect_locked_castle(tab: BrowserTab) {
 }
 
 test "the room, the locks and so the plan outlast a reload, and go with a link" {
-  tab = castle_in("35")
+  tab = open_castle_with("35")
   for name in ["Feed the swans", "Light the lamps"] {
     tab.click("Edit {name}")
     tab.click("Lock all")
@@ -148,9 +141,7 @@ test "the room, the locks and so the plan outlast a reload, and go with a link" 
   expect_locked_castle(tab)
   tab.reload()
   expect_locked_castle(tab)
-  tab.click("Copy link")
-  (_, some(fragment)) = (tab.copied() else "").cut('#') else panic("the link has a fragment")
-  theirs = open_tab("/#{fragment}", browser: "friend")
+  theirs = open_tab(copy_link(tab), browser: "friend")
   expect_locked_castle(theirs)
   for either in [tab, theirs] {
     either.click("Start from")

@@ -1,6 +1,6 @@
 import test_tabs { BrowserTab, becomes_true, css, open_tab, wait }
 import ../state/belfry { Belfry }
-import ./clocks { daily_chimes, open_clock }
+import ./helpers { daily_chimes, open_clock }
 import ./listener { Listener, heard }
 
 with test_tabs, Belfry = Listener {}

@@ -1,7 +1,7 @@
 // One press of Copy pinning sheet is enough, whatever is going on above it.
 import test_tabs { BrowserTab, css, open_blank_tab, wait }
 import ../state/belfry { Belfry }
-import ./clocks { enter_room }
+import ./helpers { enter_room, said }
 import ./listener { Listener }
 
 with test_tabs, Belfry = Listener {}
@@ -15,7 +15,7 @@ table Device | width: Int | height: Int {
   phone      | 390        | 800
 }
 
-fn open_castle(device: Device) -> BrowserTab {
+fn open_on(device: Device) -> BrowserTab {
   tab = open_blank_tab()
   if device == :phone { tab.add_touch_screen() }
   tab.resize(device.width, device.height)
@@ -42,11 +42,9 @@ fn press(tab: BrowserTab, device: Device, target: Str) {
 
 fn heading(tab: BrowserTab) -> Text? { tab.copied().map(sheet => "{sheet.lines()[0]}") }
 
-fn said(tab: BrowserTab) -> Text { tab.texts(css(".toast")).join("").replace(" ×", "") }
-
 test "a room that's typed over one with a plan is copied for at one press" {
   device = each(Device.all)
-  tab = open_castle(device)
+  tab = open_on(device)
   enter_room(tab, "33")
   wait(1s)
   tab.type(room, "45")
@@ -56,14 +54,14 @@ test "a room that's typed over one with a plan is copied for at one press" {
 
 test "a room that's typed and too small is explained at one press" {
   device = each(Device.all)
-  tab = open_castle(device)
+  tab = open_on(device)
   tab.type(room, "33")
   press(tab, device, button)
   expect heading(tab) is none and said(tab) == "Nothing was copied. The chimes are 6 steps over."
 }
 
 test "a press says that the room was refused, though the refusal is off the screen" {
-  tab = open_castle(:phone)
+  tab = open_on(:phone)
   tab.type(room, "48 steps")
   press(tab, :phone, button)
   expect heading(tab) == "Barrel: 39 steps" and tab.value(room) == ""
@@ -96,7 +94,7 @@ test "any press copies the sheet for the room that then stands, or says why ther
   way = each(Way.all)
   (standing, typing, steps, ending) = each(stories)
   device = if way == :finger { Device.phone } else { Device.laptop }
-  tab = open_castle(device)
+  tab = open_on(device)
   enter_room(tab, standing)
   wait(1s)
   tab.type(room, typing.trim())
@@ -107,14 +105,14 @@ test "any press copies the sheet for the room that then stands, or says why ther
 }
 
 test "a press on one of the chart's rows isn't lost either" {
-  tab = open_castle(:laptop)
+  tab = open_on(:laptop)
   tab.type(room, "33")
   press(tab, :laptop, css(".tune.color-3"))
   expect tab.value("Name") == "Half hour" and tab.is_visible("The chimes are 6 steps over.")
 }
 
 test "nor is one on a card as the page gets shorter, and the room is entered before it" {
-  tab = open_castle(:desktop)
+  tab = open_on(:desktop)
   enter_room(tab, "33")
   wait(1s)
   tab.type(room, "45")

@@ -1,15 +1,14 @@
 // Holds the page to the brief's promises, by nothing but what it shows for generated chimes.
 import test_tabs { BrowserTab, css, wait }
 import ../rules/notes { Note, spell }
+import ../rules/samples { RestOrCDE }
 import ../state/belfry { Belfry }
-import ./clocks { daily_chimes, open_clock }
+import ./helpers { daily_chimes, open_clock }
 import ./listener { Listener }
 
 with test_tabs, Belfry = Listener {}
 
-// With only a few kinds of note, tunes often overlap.
-type Few = Note where it is :rest | :c | :d | :e
-type ShortTune = List<Few> where it.size <= 5
+type ShortTune = List<RestOrCDE> where it.size <= 5
 type FewTunes = List<ShortTune> where it.size <= 4
 
 fn pins(tab: BrowserTab) -> List<Text> { tab.texts(css(".ring .step text")) }

@@ -2,7 +2,7 @@
 import test_tabs { BrowserTab, TabStorageArea, css, open_tab }
 import ../rules/examples { Example }
 import ../rules/link
-import ./clocks { daily_chimes, open_clock }
+import ./helpers { daily_chimes, open_clock }
 
 with test_tabs
 

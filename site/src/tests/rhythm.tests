@@ -3,7 +3,7 @@
 import test_tabs { BrowserTab, open_tab, wait }
 import ../rules/notes { Note }
 import ../state/belfry { Belfry }
-import ./clocks { daily_chimes, open_clock }
+import ./helpers { daily_chimes, open_clock }
 
 shared type Stopwatch { times: List<F64> = [] }
 

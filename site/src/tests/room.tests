@@ -1,6 +1,6 @@
 import test_tabs { BrowserTab, css, open_tab, wait }
 import ../state/belfry { Belfry }
-import ./clocks { enter_room }
+import ./helpers { enter_room }
 import ./listener { Listener, heard }
 
 with test_tabs, Belfry = Listener {}

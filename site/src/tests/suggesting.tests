@@ -1,6 +1,6 @@
 import test_tabs { BrowserTab, css, open_tab, wait }
 import ../state/belfry { Belfry }
-import ./clocks { daily_chimes, locked_notes, open_clock }
+import ./helpers { daily_chimes, locked_notes, open_clock }
 import ./listener { Listener }
 
 with test_tabs, Belfry = Listener {}
@@ -12,7 +12,7 @@ fn barrel_size(tab: BrowserTab) -> Int {
   tab.texts(css(".ring .size"))[0].to_int() else panic("the size is a number")
 }
 
-fn clock_of(tunes: [Str]) -> BrowserTab {
+fn write_by_hand(tunes: [Str]) -> BrowserTab {
   tab = open_tab("/")
   tab.click("Start from")
   tab.click("A bare barrel")
@@ -51,20 +51,20 @@ test "the largest savings come first, and say what to do" {
 }
 
 test "a note to drop and a note to add are both described" {
-  tab = clock_of(["C D E F G A", "D E B F G"])
+  tab = write_by_hand(["C D E F G A", "D E B F G"])
   expect tab.texts(css(".advice")) == ["Drop note 3, which is B", "Add B after note 3"]
   expect tab.texts(css(".difference del")) == ["B"] and tab.texts(css(".difference ins")) == ["B"]
   expect tab.texts(css("li:last-child .difference > *")).join(" ") == "C D E B F G A"
 }
 
 test "a rest is called a rest" {
-  tab = clock_of(["C D E F G A", "D E - G"])
+  tab = write_by_hand(["C D E F G A", "D E - G"])
   expect tab.texts(css(".advice"))
     == ["Change note 4 from F to a rest", "Change note 3 from a rest to F"]
 }
 
 test "each edit saves what its card said, until none is left" {
-  tab = clock_of(["C D E F", "G E D", "A B C D"])
+  tab = write_by_hand(["C D E F", "G E D", "A B C D"])
   while tab.count(css(".saving")) > 0 {
     promised = tab.texts(css(".saving"))[0]
     before = barrel_size(tab)
@@ -108,7 +108,7 @@ test "lunch isn't made to sound like the swans" {
 }
 
 test "a closing rest doesn't make a tune sound different" {
-  tab = clock_of(["C D E G -", "C D E A"])
+  tab = write_by_hand(["C D E G -", "C D E A"])
   expect barrel_size(tab) == 9
   expect cards(tab) == [
     "Chime 2: Saves 4 steps: Drop note 4, which is A",
@@ -117,7 +117,7 @@ test "a closing rest doesn't make a tune sound different" {
 }
 
 test "a rest between bells does" {
-  tab = clock_of(["C D E G", "C D - E", "C D F"])
+  tab = write_by_hand(["C D E G", "C D - E", "C D F"])
   expect barrel_size(tab) == 11
   expect cards(tab) == [
     "Chime 2: Saves 4 steps: Drop note 3, which is a rest",
@@ -127,7 +127,7 @@ test "a rest between bells does" {
 }
 
 test "the same tune twice is never suggested, but can be written by hand" {
-  tab = clock_of(["C", "D"])
+  tab = write_by_hand(["C", "D"])
   expect barrel_size(tab) == 2 and cards(tab) == [] and tab.is_visible(no_cards)
   tab.type("Notes", "C")
   expect barrel_size(tab) == 1
@@ -163,7 +163,7 @@ test "a card adds a note before a locked one, whose lock follows it, but never b
 }
 
 test "when it's the locks that leave no cards, the sentence names them" {
-  tab = clock_of(["C D E G", "C D E A"])
+  tab = write_by_hand(["C D E G", "C D E A"])
   tab.click("Lock all")
   tab.click("Edit Chime 1")
   tab.click("Lock all")
@@ -173,7 +173,7 @@ test "when it's the locks that leave no cards, the sentence names them" {
 }
 
 test "with nothing to offer the panel is short, and stays so while it searches again" {
-  tab = clock_of(["C", "D"])
+  tab = write_by_hand(["C", "D"])
   tab.resize(1280, 900)
   expect tab.is_visible(no_cards) and tab.bounding_box(css(".suggestions")).height < 130.0
   tab.click("E at note 1")

@@ -1,7 +1,7 @@
 import test_tabs { BrowserTab, css, open_tab, role, wait }
 import ../rules/score { TimeOfDay, clock_text }
 import ../state/belfry { Belfry }
-import ./clocks { daily_chimes, open_clock }
+import ./helpers { daily_chimes, open_clock }
 import ./listener { Listener, heard }
 
 with test_tabs, Belfry = Listener {}

@@ -1,19 +1,13 @@
 // Ctrl+Z and Ctrl+Shift+Z, wherever the cursor is.
 import test_tabs { BrowserTab, css, open_tab }
 import ../state/belfry { Belfry }
-import ./clocks { daily_chimes, enter_room, locked_notes, open_clock }
+import ./helpers { daily_chimes, enter_room, locked_notes, open_castle_with, open_clock }
 import ./listener { Listener }
 
 with test_tabs, Belfry = Listener {}
 
 const room = "Room, in steps"
 const gates = "C E G C' - G C'"
-
-fn castle_with_room() -> BrowserTab {
-  tab = open_tab("/")
-  enter_room(tab, "45")
-  tab
-}
 
 test "Undo goes back 200 changes, and no further" {
   set_time_limit(480s)
@@ -28,7 +22,7 @@ test "Undo goes back 200 changes, and no further" {
 }
 
 test "Ctrl+Z in a new chime's name takes back the chime, and leaves the room" {
-  tab = castle_with_room()
+  tab = open_castle_with("45")
   tab.click("Add a chime")
   tab.press("control+z")
   expect tab.is_visible("8 of 10") and tab.value(room) == "45"
@@ -39,7 +33,7 @@ test "Ctrl+Z in a new chime's name takes back the chime, and leaves the room" {
 }
 
 test "Ctrl+Z in the At and Notes fields takes back the last change, and leaves the room" {
-  tab = castle_with_room()
+  tab = open_castle_with("45")
   tab.type("At", "07:30")
   tab.press_in("At", "control+z")
   expect tab.texts(css(".selected time")) == ["06:30"] and tab.value("At") == "06:30"
@@ -51,7 +45,7 @@ test "Ctrl+Z in the At and Notes fields takes back the last change, and leaves t
 }
 
 test "Ctrl+Z takes back a room that's being typed, and only then the change before it" {
-  tab = castle_with_room()
+  tab = open_castle_with("45")
   tab.click("Add a chime")
   tab.type(room, "33")
   tab.press("control+z")
@@ -66,7 +60,7 @@ test "Ctrl+Z takes back a room that's being typed, and only then the change befo
 }
 
 test "Ctrl+Z takes back a tune that ends in a mistake, all at once" {
-  tab = castle_with_room()
+  tab = open_castle_with("45")
   tab.type("Notes", "C D H")
   tab.press("control+z")
   expect tab.value("Notes") == gates and tab.texts(css(".mistake")).join("") == ""
@@ -74,7 +68,7 @@ test "Ctrl+Z takes back a tune that ends in a mistake, all at once" {
 }
 
 test "the browser's own Undo can't reach the room from behind a dialog" {
-  tab = castle_with_room()
+  tab = open_castle_with("45")
   tab.click("Start from")
   tab.click("The nursery wing")
   tab.press("control+z")
