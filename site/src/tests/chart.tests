@@ -1,8 +1,24 @@
 import test_tabs { BoundingBox, css, open_tab }
+import ./helpers { castle_pins }
 
 with test_tabs
 
 fn middle(box: BoundingBox) -> F64 { box.y + box.height / 2.0 }
+
+test "the chart writes each chime under its steps, and goes on past the seam" {
+  tab = open_tab("/")
+  expect tab.texts(css(".chart .pin:not(.again) .letter")).join(" ") == castle_pins
+  expect tab.texts(css(".chart .again .letter")) == ["E", "D", "C"]
+  expect tab.count(css(".chart .overlap")) == 16 + 3
+
+  // Lunch follows 3 steps of the half hour and 5 of the third quarter.
+  lunch = ".tune.color-5"
+  expect tab.texts(css(".tune.color-5 .letter")).join(" ") == "E F D G G A B C'"
+  expect tab.attribute(css(lunch), "data-tip") == "Lunch, from step 9"
+  expect tab.attribute(css(lunch), "transform") == "translate({8 * 26 + 1} {60 + 2 * 48 + 12})"
+  tab.click(css(lunch))
+  expect tab.value("Name") == "Lunch"
+}
 
 test "each row gives its chime's number, name and first step" {
   expect open_tab("/").texts(css(".labels li > *")).chunks(3).map(label => label.join(" ")) == [

@@ -1,9 +1,16 @@
 // What the page's tests share: ways to open it, to work its controls and to read it back.
 import json
 import test_tabs { BrowserTab, css, open_tab, wait }
+import ../rules/examples { Example }
+import ../rules/link
 import ../rules/notes { tune }
 import ../rules/samples { score_of }
 import ../rules/score { Chime, Score, read_clock }
+
+// By hand, the castle's chimes overlap in the order 4, 5, 6, 7, 8, 1, 2 by 3, 3, 3, 0, 1, 2 and 3
+// notes, and the four notes of chime 3 are inside chime 2. That saves 19 of 58.
+pub const castle_pins =
+  "E D C D E G A G E F D G G A B C' A F A G E G A G E E D D C E G C' - G C' G A F G"
 
 pub fn open_clock(written: Score) -> BrowserTab {
   tab = open_tab("/")
@@ -55,4 +62,27 @@ pub fn said(tab: BrowserTab) -> Text {
   words = tab.texts(css(".toast"))[0].replace(" ×", "")
   expect tab.is_visible(words)
   words
+}
+
+pub type Source = menu | pasted_link | link_in_new_tab
+
+// Returns the tab in which the other clock was asked for.
+pub fn ask_for(example: Example, source: Source, tab: BrowserTab) -> BrowserTab {
+  address = "/#{link.write(example.score())}"
+  match source {
+    :menu => {
+      tab.click("Start from")
+      tab.click(example.title)
+    }
+    :pasted_link => tab.visit(address)
+    :link_in_new_tab => return open_tab(address)
+  }
+
+  tab
+}
+
+pub fn names(tab: BrowserTab) -> List<Text> { tab.texts(css(".chimes strong")) }
+
+pub fn names_in(example: Example) -> List<Text> {
+  example.score().chimes.map(chime => chime.title())
 }

@@ -119,6 +119,19 @@ test "the day and the hammers go on while it's muted" {
   expect heard() == "C F"
 }
 
+test "the machine has the first pin just short of its own bell's rod, and the near start marks" {
+  tab = open_tab("/")
+  expect tab.attribute(css(".pin[data-step='1']"), "transform") == "translate(237 0)"
+  expect tab.attribute(css("g:has(> .hammer[data-bell=E])"), "transform") == "translate(237 0)"
+
+  // The rods are at a height of 172.7, and half a step of 39 is 3.9 below that.
+  height = tab.attribute(css(".pin[data-step='1'] circle"), "cy")?.to_float()
+  expect height?.to_fixed(1) == "176.6"
+
+  // The last four steps and the first fifteen face the viewer.
+  expect tab.texts(css(".machine .start")) == ["3", "4", "5", "6", "7"]
+}
+
 test "the machine cocks the right hammer, and then that bell shakes" {
   tab = open_tab("/")
   tab.click("Edit Lunch")

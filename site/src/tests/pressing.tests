@@ -1,4 +1,4 @@
-// One press of Copy pinning sheet is enough, whatever is going on above it.
+// One press on the chart or on a card is enough, whatever is going on above it.
 import test_tabs { BrowserTab, css, open_blank_tab, wait }
 import ../state/belfry { Belfry }
 import ./helpers { enter_room, said }

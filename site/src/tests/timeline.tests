@@ -10,6 +10,14 @@ fn mark(number: Int) -> Text { css(".cue.daily", text: "{number}") }
 
 fn clock(tab: BrowserTab) -> Text { tab.texts(css(".caption time"))[0] }
 
+test "the timeline marks each ringing at its time" {
+  tab = open_tab("/")
+  expect tab.count(css(".cue")) == 4 * 12 + 4
+  tab.type("At", "18:00")
+  expect tab.attribute(css(".cue.color-0"), "data-tip") == "Open the gates, 18:00"
+  expect tab.attribute(css(".cue.color-0"), "style") == "left: 50%; --row: 0;"
+}
+
 test "Tab reaches the marks in the order that they ring, and Enter sets the very minute" {
   tab = open_clock(daily_chimes([("12:23", "C D"), ("12:00", "E F"), ("12:00", "G A")]))
   tab.focus("Play the day")

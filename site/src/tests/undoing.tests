@@ -1,4 +1,4 @@
-// Ctrl+Z and Ctrl+Shift+Z, wherever the cursor is.
+// Undo and Redo, by their buttons and by their keys. test/undo.mjs has the browser's own Undo.
 import test_tabs { BrowserTab, css, open_tab }
 import ../state/belfry { Belfry }
 import ./helpers { daily_chimes, enter_room, locked_notes, open_castle_with, open_clock }
@@ -8,6 +8,29 @@ with test_tabs, Belfry = Listener {}
 
 const room = "Room, in steps"
 const gates = "C E G C' - G C'"
+
+test "what's typed in one field is one step to undo and redo" {
+  tab = open_tab("/")
+  tab.type("Name", "Reveille")
+  tab.type("Notes", "B A G")
+  tab.click("Undo")
+  expect tab.value("Notes") == "C E G C' - G C'" and tab.value("Name") == "Reveille"
+  tab.click("Undo")
+  expect tab.value("Name") == "Open the gates" and tab.is_disabled("Undo")
+  tab.press("control+shift+z")
+  tab.click("Redo")
+  expect tab.value("Notes") == "B A G" and tab.is_disabled("Redo")
+}
+
+test "undoing a removal brings the chime back to the editor" {
+  tab = open_tab("/")
+  tab.click("Edit Lunch")
+  tab.click("Remove this chime")
+  tab.click("Edit The hour")
+  expect tab.is_visible("7 of 10")
+  tab.press("control+z")
+  expect tab.value("Name") == "Lunch" and tab.is_visible("8 of 10")
+}
 
 test "Undo goes back 200 changes, and no further" {
   set_time_limit(480s)
@@ -19,6 +42,54 @@ test "Undo goes back 200 changes, and no further" {
   }
 
   expect tab.is_disabled("Undo") and locked_notes(tab) == [1]
+}
+
+type Step = add | remove | press_grid | rename | undo | redo | reload
+type Steps = List<Step> where it.size <= 12
+
+fn on_show(tab: BrowserTab) -> List<Text> {
+  tab.texts(css(".chimes strong, .chimes small, .ring .step text"))
+}
+
+test "Undo, Redo and a reload agree with a plain list of what the page has shown" (steps: Steps) {
+  set_time_limit(240s)
+  tab = open_clock(daily_chimes([("07:00", "C D"), ("08:00", "E")]))
+  var shown: List<List<Text>> = [on_show(tab)], at = 0
+  for count, step in steps {
+    match step {
+      :undo => if at > 0 {
+        tab.click("Undo")
+        at -= 1
+      }
+      :redo => if at + 1 < shown.size {
+        tab.click("Redo")
+        at += 1
+      }
+      :reload => {
+        tab.reload()
+        (shown, at) = ([shown[at]], 0)
+      }
+      else => {
+        if tab.count(css(".chimes li")) == (if step == :add { 10 } else { 0 }) { continue }
+        match step {
+          :add => tab.click("Add a chime")
+          :remove => tab.click("Remove this chime")
+          :press_grid => tab.click("G at note {count + 3}")
+          else => {
+            tab.type("Name", "No. {count}")
+            tab.focus("Notes")
+          }
+        }
+
+        shown.truncate(at + 1)
+        shown.push(on_show(tab))
+        at += 1
+      }
+    }
+
+    expect on_show(tab) == shown[at]
+    expect tab.is_enabled("Undo") == (at > 0) and tab.is_enabled("Redo") == (at + 1 < shown.size)
+  }
 }
 
 test "Ctrl+Z in a new chime's name takes back the chime, and leaves the room" {

@@ -1,12 +1,37 @@
-// Holds the page to the brief's promises, by nothing but what it shows for generated chimes.
-import test_tabs { BrowserTab, css, wait }
+// The barrel as the ring, the totals and the list of chimes show it.
+import test_tabs { BrowserTab, css, open_tab, wait }
 import ../rules/notes { Note, spell }
 import ../rules/samples { RestOrCDE }
 import ../state/belfry { Belfry }
-import ./helpers { daily_chimes, open_clock }
+import ./helpers { castle_pins, daily_chimes, open_clock }
 import ./listener { Listener }
 
 with test_tabs, Belfry = Listener {}
+
+test "the castle's chimes are listed with their times and what they share" {
+  tab = open_tab("/")
+  expect tab.texts(css(".chimes time"))
+    == ["06:30", "hourly :00", "hourly :15", "hourly :30", "hourly :45", "12:20", "15:40", "22:00"]
+  expect tab.texts(css(".chimes small")) == [
+    "7 notes, 3 shared",
+    "9 notes, 6 shared",
+    "Free, inside The hour",
+    "6 notes, 6 shared",
+    "8 notes, 6 shared",
+    "8 notes, 6 shared",
+    "8 notes, 3 shared",
+    "8 notes, 1 shared",
+  ]
+}
+
+test "the barrel shows its pins, its size and the saving" {
+  tab = open_tab("/")
+  expect tab.texts(css(".ring .step text")).join(" ") == castle_pins
+  expect tab.count(css(".ring .step circle")) == 38 and tab.count(css(".ring .shared")) == 16
+  expect tab.texts(css(".ring .start text")) == ["4", "5", "6", "7", "8", "1", "2", "3"]
+  expect tab.texts(css(".ring .size")) == ["39"]
+  expect tab.texts(css(".totals dd")) == ["58", "39", "19"]
+}
 
 type ShortTune = List<RestOrCDE> where it.size <= 5
 type FewTunes = List<ShortTune> where it.size <= 4
@@ -19,6 +44,7 @@ fn start_of(tab: BrowserTab, index: Size) -> Int {
   (step else panic("the chime has a start mark")) - 1
 }
 
+// Holds the page to the brief's promises, by nothing but what it shows for generated chimes.
 test "each tune reads off the ring from its mark, and each card saves its steps" (few: FewTunes) {
   set_time_limit(240s)
   spelled = few.map(notes => spell(notes.map(note => note)))
@@ -42,6 +68,15 @@ test "each tune reads off the ring from its mark, and each card saves its steps"
     tab.click("Undo")
     wait(20ms)
   }
+}
+
+test "an arc runs from its chime's first step to its last" {
+  tab = open_tab("/")
+  tab.click("Edit Half hour")
+
+  // It has steps 0 to 5 of 39, whose middles are 4.6 and 50.8 degrees from the seam.
+  expect tab.attribute(css(".arc.selected"), "d") == "M 11.3 -139.5 A 140 140 0 0 1 108.4 -88.5"
+  expect tab.attribute(css(".ring .start.color-3"), "transform") == "translate(11.3 -139.5)"
 }
 
 test "an arc goes the long way when it has to, and at most once round" {
