@@ -22,7 +22,7 @@ test "a changed note can put one tune inside another" {
   expect advice(["C D E F G A", "D E B G"]) == [(0, "C D E B G A", 4), (1, "D E F G", 4)]
 }
 
-test "so can a note that's removed or added" {
+test "a note that's removed or added can put one tune inside another" {
   found = advice(["C D E F G A", "D E B F G"])
   expect found == [(1, "D E F G", 5), (0, "C D E B F G A", 4)]
 }

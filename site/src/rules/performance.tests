@@ -92,7 +92,7 @@ test "neither the clock nor the barrel ever goes backward" (example: Example) {
   expect_forward(rest_of_day(example.score(), Stance {}), 3000)
 }
 
-test "nothing goes backward for any chimes" (draft: Draft) {
+test "the clock and the barrel only go forward, whatever the chimes" (draft: Draft) {
   expect_forward(rest_of_day(score_of(timed(draft)), Stance {}), 200)
 }
 

@@ -17,7 +17,7 @@ test "a plan stops as soon as the chimes fit" {
   expect outline(Example.castle.score(), each(35, 38)) == [("Feed the swans", :change(4, :g), 35)]
 }
 
-test "or when every chime that has a card has been edited" {
+test "a plan stops short when every chime that has a card has been edited" {
   expect outline(Example.castle.score(), 29) == [
     ("Feed the swans", :change(4, :g), 35),
     ("Open the gates", :remove(1), 34),
@@ -28,7 +28,7 @@ test "or when every chime that has a card has been edited" {
   ]
 }
 
-test "it leaves locked chimes alone" {
+test "a plan leaves locked chimes alone" {
   var castle = Example.castle.score()
   for index in [6, 7] { castle.update(with_all_locks(castle.chimes[index], true)) }
   expect outline(castle, 35)
@@ -60,7 +60,7 @@ test "a plan is what someone would get by applying the cards by hand" (clock: Cl
   expect applied(written, lines.map(line => line.card)) == by_hand
 }
 
-test "applying it keeps the locked notes, and keeps the chimes apart" (clock: Clock, limit: Tight) {
+test "a plan keeps the locked notes, and keeps the chimes apart" (clock: Clock, limit: Tight) {
   written = score_of(chimes_in(clock))
   after = applied(written, make(written.tunes(), written.locks(), limit).map(line => line.card))
   for index, was in written.chimes {

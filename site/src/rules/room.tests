@@ -7,7 +7,7 @@ test "each whole number from 1 to 160 is a room" {
   for number in 1..=160 { expect read_room("{number}") == number }
 }
 
-test "nothing else is" {
+test "text that isn't a whole number from 1 to 160 is refused as a room" {
   text = each("0", "161", "3.5", "-4", "1e2", "3 5", "40 steps", "x", "99999999999999999999999")
   expect read_room(text) fails NotARoom {}
 }

@@ -27,7 +27,7 @@ test "saved text that breaks a rule is refused" {
   expect json.try_decode<Score>("\{\"chimes\":[{lunch},{lunch}]}") is none
 }
 
-test "so are locks that aren't on notes or are out of order, and a room that's out of range" {
+test "a save is refused if its locks are off its notes or out of order, or its room out of range" {
   saved = `{"chimes":[{"id":0,"name":"Lunch","notes":["c","rest"],"locks":[0,1]}],"room":160}`
   expect json.try_decode<Score>(saved)?.chimes[0].locks == [0, 1]
   for locks in ["[2]", "[-1]", "[1,0]", "[1,1]"] {

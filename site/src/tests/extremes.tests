@@ -31,7 +31,7 @@ test "the fullest clock gets its suggestions, and fits a phone while it plays" {
   expect not tab.overflows_horizontally(css(".caption"))
 }
 
-test "so does its plan" {
+test "the fullest clock's plan fits a phone" {
   set_time_limit(240s)
   tab = open_fullest_clock()
   tab.resize(360, 740)
@@ -63,7 +63,7 @@ test "pressing things at random breaks nothing" {
   tab.run_random_steps(150)
 }
 
-test "nor does it while the chimes are over their room" {
+test "pressing things at random breaks nothing while the chimes are over their room" {
   set_time_limit(240s)
   tab = open_tab("/")
   tab.click("Lock all")

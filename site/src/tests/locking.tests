@@ -42,7 +42,7 @@ test "the keyboard reaches each lock" {
   expect locked_notes(tab) == [1, 2] and tab.is_focused("Lock note 2")
 }
 
-test "so does a finger, on a phone" {
+test "a finger reaches each lock, on a phone" {
   tab = open_blank_tab()
   tab.add_touch_screen()
   tab.resize(390, 800)

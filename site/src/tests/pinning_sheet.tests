@@ -71,7 +71,7 @@ test "the page says when the sheet had to differ from the chart" {
   expect said(tab) == differs
 }
 
-test "a sheet that begins as the chart does, and then has more pins, differs too" {
+test "a sheet that begins as the chart does, and then has more pins, is said to differ" {
   tab = open_clock(daily_chimes([("12:00", "C G C G C")]))
   enter_room(tab, "6")
   expect sheet(tab)[1] == "Bell C: 1, 3, 5" and said(tab) == differs and tab.is_visible(warning)

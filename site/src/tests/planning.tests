@@ -98,7 +98,7 @@ test "the plan is withdrawn by a note, a lock or the room, but not by a name" {
   expect tab.is_visible("Apply the plan")
 }
 
-test "another tab's lock withdraws it too" {
+test "another tab's lock withdraws the plan" {
   (first, second) = (open_castle_with("35"), open_tab("/"))
   second.click("Edit Feed the swans")
   second.click("Lock all")

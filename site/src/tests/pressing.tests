@@ -104,14 +104,14 @@ test "any press copies the sheet for the room that then stands, or says why ther
   expect said(tab).ends_with(ending) and tab.count(css(".toast")) == 1
 }
 
-test "a press on one of the chart's rows isn't lost either" {
+test "a press on one of the chart's rows isn't lost as a typed room brings a plan" {
   tab = open_on(:laptop)
   tab.type(room, "33")
   press(tab, :laptop, css(".tune.color-3"))
   expect tab.value("Name") == "Half hour" and tab.is_visible("The chimes are 6 steps over.")
 }
 
-test "nor is one on a card as the page gets shorter, and the room is entered before it" {
+test "a press on a card isn't lost as the page gets shorter, and the room is entered before it" {
   tab = open_on(:desktop)
   enter_room(tab, "33")
   wait(1s)

@@ -34,7 +34,7 @@ test "the room takes effect on leaving the field, and not while it's typed" {
   expect verdict(tab) == "The chimes fit, with 121 steps spare."
 }
 
-test "anything else is refused with the reason, and the old room stands" {
+test "text that isn't a room is refused with the reason, and the old room stands" {
   tab = open_tab("/")
   enter_room(tab, "39")
   for text in ["0", "161", "3.5"] {

@@ -89,7 +89,7 @@ test "a new chime isn't taken for the finished one that it replaces" {
   expect heard() == "C D E G G G A A B B F"
 }
 
-test "nor is a chime of another clock" {
+test "a chime of another clock isn't taken for a finished one" {
   tab = play_pair_until("C D E G")
   tab.visit("/#{link.write(daily_chimes([("06:30", "F F")]))}")
   tab.click("Open them")

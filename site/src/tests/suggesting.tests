@@ -116,7 +116,7 @@ test "a closing rest doesn't make a tune sound different" {
   ]
 }
 
-test "a rest between bells does" {
+test "a rest between bells makes a tune sound different" {
   tab = write_by_hand(["C D E G", "C D - E", "C D F"])
   expect barrel_size(tab) == 11
   expect cards(tab) == [
