@@ -24,10 +24,14 @@ pub spec fn plays(pins: [Note], start: Int, tune: [Note]) -> Bool {
 pub type Barrel { pub readonly pins: List<Note>, pub readonly starts: List<Size> }
   claim every start in @starts { start == 0 or start < @pins.size }
 
+// Whether reading from each tune's start mark reproduces it exactly.
+pub spec fn plays_all(barrel: Barrel, tunes: [Tune]) -> Bool {
+  barrel.starts.size == tunes.size
+    and every i, tune in tunes { plays(barrel.pins, barrel.starts[i], tune) }
+}
+
 pub fn Barrel.new(tunes: Tunes) -> Barrel {
-  // Reading from each tune's start mark reproduces it exactly.
-  claim result.starts.size == tunes.size
-  claim every i, tune in tunes { plays(result.pins, result.starts[i], tune) }
+  claim plays_all(result, tunes)
   claim result.pins.size == steps_needed(tunes)
   claim never panics
   claim terminates
@@ -57,8 +61,7 @@ fn marked(take pins: List<Note>, tunes: Tunes, trip: [Visit], hosts: [Tune]) -> 
     tune.is_empty() or any host in hosts { is_inside(tune, host) }
   }
 
-  claim result.pins == old pins and result.starts.size == tunes.size
-  claim every i, tune in tunes { plays(result.pins, result.starts[i], tune) }
+  claim result.pins == old pins and plays_all(result, tunes)
 
   var starts = List<Size>()
   for tune in tunes {

@@ -11,13 +11,7 @@ pub fn Barrel.with_size(tunes: Tunes, size: Size) -> Barrel? {
   }
 
   // If the tunes can be written along some line of notes, every step beyond its length is blank.
-  claim if result is some(barrel) {
-    every line: List<Note> {
-      if every tune in tunes { is_inside(tune, line) } {
-        every step in line.size..size { barrel.pins[step] == :rest }
-      }
-    }
-  }
+  claim if result is some(barrel) { ends_in_blanks(barrel, tunes) }
 
   // It only departs from the smallest barrel if blanks at the end of that would break a tune.
   claim if Barrel(tunes) returns least and least.pins.size <= size {
@@ -32,57 +26,70 @@ pub fn Barrel.with_size(tunes: Tunes, size: Size) -> Barrel? {
   claim terminates
 
   smallest = Barrel(tunes)
-  prove every pins: List<Note> {
-    if carries(pins, tunes) { smallest.size() <= pins.size }
-  } by {
-    no_barrel_is_smaller(tunes, pins)
-  }
-
-  prove every line: List<Note> {
-    if every tune in tunes { is_inside(tune, line) } { smallest.size() <= line.size }
-  } by {
-    line_carries(line, tunes)
-  }
-
+  proof nothing_is_smaller(tunes)
   if size < smallest.size() { return none }
-  longer = Barrel { pins: padded(smallest.pins, size), starts: smallest.starts }
-  if longer.reproduces(tunes) { return longer }
+  if smallest.with_blanks(tunes, size) is some(barrel) { return barrel }
 
-  // The blanks broke a tune that crosses the seam. None does on a trip that begins and ends at an
-  // empty tune, since nothing overlaps that.
   hosts = hosts_among(tunes)
-  stops: List<Tune> = hosts + [[]]
-  open = route.shortest_trip(gaps_between(stops))
-  prove every line: List<Note> {
-    if every tune in tunes { is_inside(tune, line) } { open[open.size - 1].place <= line.size }
-  } by {
-    line_is_long_enough(line, hosts, gaps_between(stops))
-  }
-
-  if open[open.size - 1].place <= size {
-    pins = pins_along(open, stops)
-    proof blanks_break_nothing(pins, open, stops, padded(pins, size))
-    return marked(padded(pins, size), tunes, open, stops)
-  }
-
-  // There's no step to spare for a blank, so the tunes have to reach exactly round, by overlapping
-  // less than they might.
-  spacings = spacings_between(hosts)
-  prove every pins: List<Note> {
-    if pins.size == size and carries(pins, tunes) { route.has_trip_of(spacings, size) }
-  } by {
-    hosts_reach_round(pins, hosts, gaps_between(stops), spacings)
-  }
-
-  ring = try route.trip_of_length(gaps_between(hosts), spacings, size)
-  pins = pins_along(ring, hosts)
-  proof hosts_play(pins, ring, hosts)
-  marked(pins, tunes, ring, hosts)
+  off_the_seam(tunes, hosts, size) else exactly_round(tunes, hosts, size)
 }
 
-pub spec fn plays_all(barrel: Barrel, tunes: [Tune]) -> Bool {
-  barrel.starts.size == tunes.size
-    and every i, tune in tunes { plays(barrel.pins, barrel.starts[i], tune) }
+pub spec fn ends_in_blanks(barrel: Barrel, tunes: [Tune]) -> Bool {
+  every line: List<Note> {
+    if every tune in tunes { is_inside(tune, line) } {
+      every step in line.size..barrel.pins.size { barrel.pins[step] == :rest }
+    }
+  }
+}
+
+// This barrel with blanks at the end, unless they'd break a tune that crosses the seam.
+fn Barrel.with_blanks(self, tunes: Tunes, size: Size) -> Barrel? {
+  proved require @starts.size == tunes.size and @size() <= size
+
+  longer = Barrel { pins: padded(@pins, size), starts: @starts }
+  if longer.reproduces(tunes) { longer } else { none }
+}
+
+// The tunes in their shortest line and then blanks, unless that line is too long.
+fn off_the_seam(tunes: Tunes, hosts: [Tune], size: Size) -> Barrel? {
+  proved require are_hosts(hosts, tunes)
+  claim if result is some(barrel) {
+    barrel.pins.size == size and plays_all(barrel, tunes) and ends_in_blanks(barrel, tunes)
+  }
+
+  claim if result is none { size < line_length(hosts) }
+
+  // No tune crosses the seam on a trip that begins and ends at an empty tune, since nothing
+  // overlaps that.
+  stops: List<Tune> = hosts + [[]]
+  trip = route.shortest_trip(gaps_between(stops))
+  if trip[trip.size - 1].place > size { return none }
+
+  line = pins_along(trip, stops)
+  proof no_line_is_shorter(tunes, hosts)
+  proof blanks_break_nothing(line, trip, stops, padded(line, size))
+  marked(padded(line, size), tunes, trip, stops)
+}
+
+// With no step to spare for a blank, the tunes have to reach exactly round, by overlapping less
+// than they might.
+fn exactly_round(tunes: Tunes, hosts: [Tune], size: Size) -> Barrel? {
+  proved require are_hosts(hosts, tunes) and not hosts.is_empty() and size < line_length(hosts)
+  claim if result is some(barrel) {
+    barrel.pins.size == size and plays_all(barrel, tunes) and ends_in_blanks(barrel, tunes)
+  }
+
+  claim if result is none {
+    every pins: List<Note> { pins.size != size or not carries(pins, tunes) }
+  }
+
+  spacings = spacings_between(hosts)
+  proof no_line_is_shorter(tunes, hosts)
+  proof any_pinning_is_a_trip(tunes, hosts, spacings, size)
+  trip = try route.trip_of_length(gaps_between(hosts), spacings, size)
+  pins = pins_along(trip, hosts)
+  proof hosts_play(pins, trip, hosts)
+  marked(pins, tunes, trip, hosts)
 }
 
 fn spacings_between(hosts: [Tune]) -> Spacings {

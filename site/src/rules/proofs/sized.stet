@@ -54,11 +54,21 @@ proof fn blanks_break_nothing(pins: [Note], trip: [Visit], hosts: [Tune], longer
   }
 }
 
-proof fn line_carries(line: [Note], tunes: Tunes) {
-  require every tune in tunes { is_inside(tune, line) }
-  claim steps_needed(tunes) <= line.size
+// No barrel that carries the tunes is smaller than theirs, and nor is any line that has them all.
+proof fn nothing_is_smaller(tunes: Tunes) {
+  claim every pins: List<Note> {
+    if carries(pins, tunes) or every tune in tunes { is_inside(tune, pins) } {
+      steps_needed(tunes) <= pins.size
+    }
+  }
 
-  no_barrel_is_smaller(tunes, line)
+  prove every pins: List<Note> {
+    if carries(pins, tunes) or every tune in tunes { is_inside(tune, pins) } {
+      steps_needed(tunes) <= pins.size
+    }
+  } by {
+    no_barrel_is_smaller(tunes, pins)
+  }
 }
 
 // Hosts that all lie within one turn from `base` take at least the shortest trip from the seam.
@@ -89,6 +99,26 @@ proof fn line_is_long_enough(line: [Note], hosts: [Tune], gaps: Gaps) {
   places = hosts.map(host => Int(find_inside(host, line) else 0)) + [0]
 
   turn_is_long_enough(line, hosts, gaps, 0, places)
+}
+
+// The steps that the hosts take when none crosses the seam.
+spec fn line_length(hosts: [Tune]) -> Int {
+  require hosts.size <= max_tunes
+
+  route.shortest_length(gaps_between(hosts + [[]]))
+}
+
+proof fn no_line_is_shorter(tunes: Tunes, hosts: [Tune]) {
+  require are_hosts(hosts, tunes)
+  claim every line: List<Note> {
+    if every tune in tunes { is_inside(tune, line) } { line_length(hosts) <= line.size }
+  }
+
+  prove every line: List<Note> {
+    if every tune in tunes { is_inside(tune, line) } { line_length(hosts) <= line.size }
+  } by {
+    line_is_long_enough(line, hosts, gaps_between(hosts + [[]]))
+  }
 }
 
 // Where two hosts are both played, the one that starts later ends later, and carries on from the
@@ -172,4 +202,18 @@ proof fn hosts_reach_round(pins: [Note], hosts: [Tune], gaps: Gaps, spacings: Sp
   }
 
   route.ring_is_a_trip(spacings, places, pins.size)
+}
+
+proof fn any_pinning_is_a_trip(tunes: Tunes, hosts: [Tune], spacings: Spacings, size: Size) {
+  require are_hosts(hosts, tunes) and not hosts.is_empty() and are_spacings(spacings, hosts)
+  require size < line_length(hosts)
+  claim every pins: List<Note> {
+    if pins.size == size and carries(pins, tunes) { route.has_trip_of(spacings, size) }
+  }
+
+  prove every pins: List<Note> {
+    if pins.size == size and carries(pins, tunes) { route.has_trip_of(spacings, size) }
+  } by {
+    hosts_reach_round(pins, hosts, gaps_between(hosts + [[]]), spacings)
+  }
 }
