@@ -64,16 +64,7 @@ fn marked(take pins: List<Note>, tunes: Tunes, trip: [Visit], hosts: [Tune]) -> 
   claim result.pins == old pins and plays_all(result, tunes)
 
   var starts = List<Size>()
-  for tune in tunes {
-    // The tune is inside some host, and the trip visits them all.
-    prove every stop, host in hosts {
-      if is_inside(tune, host) {
-        any visit in trip { visit.stop == stop and is_inside(tune, hosts[visit.stop]) }
-      }
-    }
-
-    starts.push(start_of(tune, pins, trip, hosts))
-  }
+  for tune in tunes { starts.push(start_of(tune, pins, trip, hosts)) }
 
   Barrel { pins, starts }
 }

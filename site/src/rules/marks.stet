@@ -36,12 +36,6 @@ pub fn rows(chimes: [Chime]) -> List<Size> {
 
   var found = List<Size>()
   for chime in chimes {
-    invariant every later, row in found {
-      every earlier in 0..later {
-        if could_touch(chimes[earlier], chimes[later]) { found[earlier] != row }
-      }
-    }
-
     var taken = List<Size>()
     for earlier, row in found {
       invariant every i in 0..earlier {

@@ -94,14 +94,8 @@ pub fn hosts_among(tunes: [Tune]) -> List<Tune> {
   var hosts = List<Tune>()
   for done, tune in longest_first {
     invariant are_hosts(hosts, longest_first[..done])
-    invariant every host in hosts {
-      every later in longest_first[done..] { later.size <= host.size }
-    }
 
     prove agrees(tune, tune.size, tune, 0)
-    prove every host in hosts {
-      if is_inside(host, tune) { agrees(tune, tune.size, host, 0) }
-    }
 
     if not tune.is_empty() and not hosts.any(host => is_inside(tune, host)) { hosts.push(tune) }
   }

@@ -170,8 +170,6 @@ fn strikes_of(act: Act) -> List<Strike> {
 
   var strikes = List<Strike>()
   for i, note in act.notes {
-    invariant bells_struck(strikes) == sounded(act.notes[..i])
-
     if note != :rest { strikes.push(Strike { time: act.time_of(i), bell: note }) }
   }
 

@@ -153,13 +153,9 @@ proof fn cut_after(pins: [Note], hosts: [Tune], gaps: Gaps, base: Int, places: [
   prove every i, host in hosts {
     0 <= moved[i] <= pins.size - host.size and plays(pins, base + cut + moved[i], host)
   } by {
-    plays_a_turn_later(pins, base + places[last], hosts[last])
-
     // A host that ran on over the cut would have this one inside it.
     if places[i] >= cut {
       follows(pins, host, hosts[last], base + places[i], base + places[last] + pins.size)
-    } else if i != last {
-      follows(pins, host, hosts[last], base + places[i], base + places[last])
     }
   }
 

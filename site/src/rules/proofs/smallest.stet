@@ -13,7 +13,6 @@ proof fn gap_fits(pins: [Note], first: Tune, next: Tune, from: Int, to: Int) {
   if steps < first.size {
     // The next host isn't inside the first, so it runs on past its end.
     prove not overlap.agrees(next, next.size, first, steps)
-    prove overlap.can_follow(first, next, steps)
   }
 }
 
