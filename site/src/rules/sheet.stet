@@ -3,6 +3,7 @@ import ./barrel { Barrel, Tunes, carries, plays, plays_all, steps_needed }
 import ./notes { Note, bells }
 import ./room { Room, fit }
 import ./score { Chime, Score }
+import ./wording
 
 // The chimes can fit in their room, and yet have no pinning of exactly that many steps.
 pub type NoSheet = over(steps: Size) | no_pinning(room: Size)
@@ -48,7 +49,7 @@ pub fn differs_from_chart(tunes: Tunes, room: Room?) -> Bool {
 }
 
 pub fn write(chimes: [Chime], barrel: Barrel) -> Text {
-  var lines: List<Text> = ["Barrel: {barrel.size().with_noun("step", "steps")}"]
+  var lines: List<Text> = ["Barrel: {wording.steps(barrel.size())}"]
   for bell in bells {
     steps = steps_pinned(barrel.pins, bell).map(step => "{step}")
     lines.push("Bell {bell.letter}: {if steps.is_empty() { "none" } else { steps.join(", ") }}")

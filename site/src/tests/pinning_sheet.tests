@@ -125,6 +125,17 @@ test "copying by keyboard leaves the day, Undo and what's saved as they were" {
   expect tab.stored_keys(:unsent) == [] and tab.stored_keys(:local) == []
 }
 
+test "a plain message goes after five seconds, and one with a caution after ten" {
+  (room, lasts) = each(("39", 5s), ("40", 10s))
+  tab = open_tab("/")
+  enter_room(tab, room)
+  tab.click(button)
+  wait(lasts - 1s)
+  expect said(tab).starts_with(copied)
+  wait(2s)
+  expect tab.count(css(".toast")) == 0
+}
+
 test "a sheet that differs is warned of before it's copied, long after, and after a reload" {
   tab = open_tab("/")
   enter_room(tab, each("40", "45", "160"))

@@ -1,6 +1,7 @@
 // The plan to fit, which shows while the chimes are over their room.
 import ../rules/plans { Line }
 import ../rules/room { Fit, Room, fit }
+import ../rules/wording { chimes_are_over, steps }
 import ../state/advisor
 import ../state/player
 import ../state/workshop
@@ -24,7 +25,7 @@ pub view Plan() {
     match advisor.plan {
       none => <p class="muted">"Working out a plan…"</p>
       some([]) => <p class="outcome">
-        "The chimes are {steps(excess)} over, and there’s no card to make a plan from."
+        "{chimes_are_over(excess)}, and there’s no card to make a plan from."
       </p>
       some(lines) => {
         <ol>
@@ -68,5 +69,3 @@ fn outcome(size: Size, limit: Room) -> Text {
     :over(count) => "and falls {steps(count)} short. Apply it, and the next plan starts afresh."
   }
 }
-
-fn steps(count: Size) -> Text { count.with_noun("step", "steps") }

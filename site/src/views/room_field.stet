@@ -1,5 +1,6 @@
 // The field for the most steps that the barrel may have, and whether the chimes fit in them.
 import ../rules/room { Fit, max_room }
+import ../rules/wording { chimes_are_over, steps }
 import ../state/room_entry
 import ../state/workshop
 import ./draft_input { DraftInput }
@@ -39,7 +40,7 @@ fn verdict(fit: Fit?) -> Text {
   match fit {
     none => "Enter the most steps that your barrel may have."
     some(:spare(0)) => "The chimes fit, with no steps spare."
-    some(:spare(count)) => "The chimes fit, with {count.with_noun("step", "steps")} spare."
-    some(:over(count)) => "The chimes are {count.with_noun("step", "steps")} over."
+    some(:spare(count)) => "The chimes fit, with {steps(count)} spare."
+    some(:over(count)) => "{chimes_are_over(count)}."
   }
 }

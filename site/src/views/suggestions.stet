@@ -1,6 +1,7 @@
 // The edits that would save the most room, each on a card.
 import ../rules/edits { Edit, Suggestion }
 import ../rules/notes { Note, Tune, max_notes }
+import ../rules/wording
 import ../state/advisor
 import ../state/player
 import ../state/pressing
@@ -50,7 +51,7 @@ view Card(suggestion: Suggestion) {
     <div class="heading">
       <span class="mark">"{suggestion.index + 1}"</span>
       <strong>{chime.title()}</strong>
-      <b class="saving">"Saves {suggestion.saves.with_noun("step", "steps")}"</b>
+      <b class="saving">"Saves {wording.steps(suggestion.saves)}"</b>
     </div>
     <p class="advice">{describe(suggestion.change, chime.notes)}</p>
     <Difference change={suggestion.change} tune={chime.notes}/>
