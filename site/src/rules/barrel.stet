@@ -1,4 +1,4 @@
-// Pins tunes on the smallest barrel that can play them all.
+// Pins tunes on a barrel that plays them all: the smallest, or in sized.stet one of an exact size.
 part sized
 part proofs/barrel
 part proofs/sized

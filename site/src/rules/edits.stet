@@ -1,6 +1,6 @@
 // Single-note edits, and the search for those that save the most room.
 import ./barrel { Tunes, steps_needed }
-import ./notes { Locks, Note, Tune, max_notes, sounding }
+import ./notes { Locks, Note, Tune, max_notes, without_end_rests }
 
 pub type Edit = change(at: Size, note: Note) | remove(at: Size) | insert(at: Size, note: Note)
 
@@ -67,8 +67,9 @@ pub spec fn has_a_bell(tune: [Note]) -> Bool {
 
 // Whether a tune may be edited into this. It has to ring, and to sound unlike all the others.
 pub spec fn is_allowed(tunes: Tunes, index: Size, edited: Tune) -> Bool {
-  has_a_bell(edited)
-    and every i, other in tunes { i == index or sounding(other) != sounding(edited) }
+  has_a_bell(edited) and every i, other in tunes {
+    i == index or without_end_rests(other) != without_end_rests(edited)
+  }
 }
 
 // Whether the locks let this edit be offered, by the rule in README.md.
@@ -212,7 +213,7 @@ pub fn best_edit(tunes: Tunes, locks: [Locks], index: Size) -> Suggestion? {
     if is_barred(change, tune, locks[index]) { continue }
     edited = apply(change, tune) else continue
     if edited.all(note => note == :rest) { continue }
-    if others.any(other => sounding(other) == sounding(edited)) { continue }
+    if others.any(other => without_end_rests(other) == without_end_rests(edited)) { continue }
     saves = size - steps_needed(replaced(tunes, index, edited))
     if saves > (best?.saves else 0) { best = Suggestion { index, change, edited, saves } }
   }
@@ -232,7 +233,7 @@ pub fn suggest(tunes: Tunes, locks: [Locks]) -> List<Suggestion> {
   // No suggestion leaves its chime sounding the same as another.
   claim every suggestion in result {
     every i, other in tunes {
-      if sounding(other) == sounding(suggestion.edited) { i == suggestion.index }
+      if without_end_rests(other) == without_end_rests(suggestion.edited) { i == suggestion.index }
     }
   }
 

@@ -37,7 +37,7 @@ pub fn are_locks_on(locks: [Size], notes: [Note]) -> Bool {
 
 // The tune without the rests at its beginning and its end. Two tunes sound the same if these are
 // equal.
-pub fn sounding(notes: [Note]) -> [Note] {
+pub fn without_end_rests(notes: [Note]) -> [Note] {
   claim result.first() != :rest and result.last() != :rest
   claim any from in 0..=notes.size - result.size {
     result == notes[from..from + result.size]

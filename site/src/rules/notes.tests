@@ -43,6 +43,6 @@ expect toggled(tune("C D E"), 1, :d) == tune("C - E")
 expect toggled(tune("C"), 3, :g) == tune("C - - G")
 expect toggled(tune("C - E"), 2, :e) == tune("C")
 
-expect sounding(tune("- - C - D -")) == tune("C - D")
-expect sounding(tune("C")) == tune("C")
-expect sounding(tune("- -")).is_empty()
+expect without_end_rests(tune("- - C - D -")) == tune("C - D")
+expect without_end_rests(tune("C")) == tune("C")
+expect without_end_rests(tune("- -")).is_empty()

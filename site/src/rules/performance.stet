@@ -1,5 +1,5 @@
-// A plan of how the clock and the barrel move. Times are in milliseconds from its beginning, and
-// everything that's seen or heard is worked out from the time alone.
+// A schedule of how the clock and the barrel move. Times are in milliseconds from its beginning,
+// and everything that's seen or heard is worked out from the time alone.
 //
 // For each chime the barrel first winds forward to the start mark, with the hammers held clear, and
 // then plays from it. What rings is read off the barrel's pins, and not from the written tune.
@@ -90,10 +90,14 @@ pub spec fn bells_struck(strikes: [Strike]) -> [Note] { strikes.map(strike => st
 
 // The notes that were written for each of the cues' chimes in turn, without their rests.
 pub spec fn bells_written(chimes: Chimes, cues: [Cue]) -> [Note] {
-  cues.flat_map(cue => if cue.index < chimes.size { sounded(chimes[cue.index].notes) } else { [] })
+  cues.flat_map(cue => if cue.index < chimes.size {
+    without_rests(chimes[cue.index].notes)
+  } else {
+    []
+  })
 }
 
-pub spec fn sounded(notes: [Note]) -> [Note] { notes.filter(note => note != :rest) }
+pub spec fn without_rests(notes: [Note]) -> [Note] { notes.filter(note => note != :rest) }
 
 // The day's cues from the stance's minute on, apart from those that have rung in that minute.
 pub fn cues_ahead(chimes: Chimes, from: Stance) -> List<Cue> {
@@ -112,18 +116,18 @@ pub fn rest_of_day(score: Score, from: Stance) -> Performance {
   // It strikes the written notes of each chime that's due, in order, and nothing else.
   claim bells_struck(result.strikes) == bells_written(score.chimes, cues_ahead(score.chimes, from))
 
-  plan(score, from, cues_ahead(score.chimes, from), minutes_a_day)
+  schedule(score, from, cues_ahead(score.chimes, from), minutes_a_day)
 }
 
 // One chime, while the clock stands still.
 pub fn solo(score: Score, from: Stance, index: Size) -> Performance {
   require index < score.chimes.size
-  claim bells_struck(result.strikes) == sounded(score.chimes[index].notes)
+  claim bells_struck(result.strikes) == without_rests(score.chimes[index].notes)
 
-  plan(score, from, [Cue { minute: from.minute, index }], from.minute)
+  schedule(score, from, [Cue { minute: from.minute, index }], from.minute)
 }
 
-fn plan(score: Score, from: Stance, cues: [Cue], last_minute: Minute) -> Performance {
+fn schedule(score: Score, from: Stance, cues: [Cue], last_minute: Minute) -> Performance {
   proved require day.are_in_order(cues)
   proved require every cue in cues { cue.index < score.chimes.size and from.minute <= cue.minute }
   claim bells_struck(result.strikes) == bells_written(score.chimes, cues)
@@ -164,7 +168,7 @@ fn winding_time(minutes: Int) -> Int {
 }
 
 fn strikes_of(act: Act) -> List<Strike> {
-  claim bells_struck(result) == sounded(act.notes)
+  claim bells_struck(result) == without_rests(act.notes)
   claim are_between(result, act.begins, act.ends())
   claim is_struck(act, result)
 

@@ -3,7 +3,7 @@
 import ./barrel { Tunes, steps_needed }
 import ./edits { Suggestion, best_edit, is_honest, replaced, spares }
 import ./locks { after_edit }
-import ./notes { Locks, sounding }
+import ./notes { Locks, without_end_rests }
 import ./room { Room }
 import ./score { Score }
 
@@ -63,11 +63,11 @@ fn next_card(tunes: Tunes, locks: [Locks], lines: [Line]) -> Suggestion? {
 }
 
 // Whether each line takes the next card while the chimes are still over, and says what it leaves.
-pub spec fn follows_the_cards(lines: [Line], tunes: Tunes, locks: [Locks], limit: Room) -> Bool {
+pub spec fn follows_the_cards(lines: [Line], tunes: Tunes, locks: [Locks], room: Room) -> Bool {
   every count, line in lines {
     before = tunes_after(tunes, lines, count)
     before.size == locks.size
-      and steps_needed(before) > limit
+      and steps_needed(before) > room
       and is_next(line.card, before, locks, lines, count)
       and line.tunes == replaced(before, line.card.index, line.card.edited)
       and line.steps == steps_needed(line.tunes)
@@ -75,16 +75,16 @@ pub spec fn follows_the_cards(lines: [Line], tunes: Tunes, locks: [Locks], limit
 }
 
 // An edited tune is left alone from then on, so it doesn't matter that its locks would have moved.
-pub fn make(tunes: Tunes, locks: [Locks], limit: Room) -> List<Line> {
+pub fn make(tunes: Tunes, locks: [Locks], room: Room) -> List<Line> {
   require locks.size == tunes.size
   spec last = tunes_after(tunes, result, result.size)
-  claim follows_the_cards(result, tunes, locks, limit)
+  claim follows_the_cards(result, tunes, locks, room)
   claim last.size == tunes.size
-  claim steps_needed(last) <= limit or is_next(none, last, locks, result, result.size)
+  claim steps_needed(last) <= room or is_next(none, last, locks, result, result.size)
 
   var lines = List<Line>(), now: Tunes = copy tunes
-  while steps_needed(now) > limit {
-    invariant follows_the_cards(lines, tunes, locks, limit)
+  while steps_needed(now) > room {
+    invariant follows_the_cards(lines, tunes, locks, room)
     invariant now == tunes_after(tunes, lines, lines.size) and now.size == tunes.size
 
     card = next_card(now, locks, lines) else break
@@ -126,13 +126,13 @@ pub fn applied(score: Score, cards: [Suggestion]) -> Score {
 // What someone gets by applying a plan, or just its first lines.
 pub proof fn keeps_its_promises(
   score: Score,
-  limit: Room,
+  room: Room,
   lines: [Line],
   count: Size,
   cards: [Suggestion],
   after: Score,
 ) {
-  require make(score.tunes(), score.locks(), limit) == lines and 1 <= count <= lines.size
+  require make(score.tunes(), score.locks(), room) == lines and 1 <= count <= lines.size
   require cards == lines[..count].map(line => line.card) and applied(score, cards) == after
   claim steps_needed(after.tunes()) == lines[count - 1].steps
   claim every later, card in cards {
@@ -142,18 +142,19 @@ pub proof fn keeps_its_promises(
   claim every card in cards { spares(card.change, score.chimes[card.index].locks) }
   claim every card in cards {
     every index, other in after.chimes {
-      index == card.index or sounding(other.notes) != sounding(after.chimes[card.index].notes)
+      index == card.index
+        or without_end_rests(other.notes) != without_end_rests(after.chimes[card.index].notes)
     }
   }
 
-  edits_add_up(lines, score.tunes(), score.locks(), limit, count)
+  edits_add_up(lines, score.tunes(), score.locks(), room, count)
   prove every at in 0..count { cards[at] == lines[at].card }
   prove every index, chime in after.chimes { chime.notes == lines[count - 1].tunes[index] }
 }
 
 // No line undoes what an earlier one did, or finds its own tune changed.
-proof fn edits_add_up(lines: [Line], tunes: Tunes, locks: [Locks], limit: Room, count: Size) {
-  require follows_the_cards(lines, tunes, locks, limit)
+proof fn edits_add_up(lines: [Line], tunes: Tunes, locks: [Locks], room: Room, count: Size) {
+  require follows_the_cards(lines, tunes, locks, room)
     and count <= lines.size
     and locks.size == tunes.size
   decreases count
@@ -168,9 +169,9 @@ proof fn edits_add_up(lines: [Line], tunes: Tunes, locks: [Locks], limit: Room, 
       and now[card.index] == card.edited
       and spares(card.change, locks[card.index])
       and every index, other in now {
-        index == card.index or sounding(other) != sounding(card.edited)
+        index == card.index or without_end_rests(other) != without_end_rests(card.edited)
       }
   }
 
-  if count > 0 { edits_add_up(lines, tunes, locks, limit, count - 1) }
+  if count > 0 { edits_add_up(lines, tunes, locks, room, count - 1) }
 }

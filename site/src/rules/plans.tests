@@ -5,8 +5,8 @@ import ./locks { with_all_locks }
 import ./samples { RestOrCDE, as_heard, chime_of, score_of }
 import ./score { Chime }
 
-fn outline(written: Score, limit: Room) -> List<(Text, Edit, Size)> {
-  make(written.tunes(), written.locks(), limit)
+fn outline(written: Score, room: Room) -> List<(Text, Edit, Size)> {
+  make(written.tunes(), written.locks(), room)
     .map(line => (written.chimes[line.card.index].title(), line.card.change, line.steps))
 }
 
@@ -45,24 +45,24 @@ fn chimes_in(clock: Clock) -> List<Chime> {
 
 fn size_of(written: Score) -> Size { Barrel(written.tunes()).size() }
 
-test "a plan is what someone would get by applying the cards by hand" (clock: Clock, limit: Tight) {
+test "a plan is what someone would get by applying the cards by hand" (clock: Clock, room: Tight) {
   written = score_of(chimes_in(clock))
   var by_hand = copy written, taken = List<(Suggestion, Size)>()
-  while size_of(by_hand) > limit {
+  while size_of(by_hand) > room {
     cards = suggest(by_hand.tunes(), by_hand.locks())
     card = cards.first_where(card => taken.all(done => done.0.index != card.index)) else break
     by_hand.update(after_edit(by_hand.chimes[card.index], card.change) else panic("it applies"))
     taken.push((card, size_of(by_hand)))
   }
 
-  lines = make(written.tunes(), written.locks(), limit)
+  lines = make(written.tunes(), written.locks(), room)
   expect lines.map(line => (line.card, line.steps)) == taken
   expect applied(written, lines.map(line => line.card)) == by_hand
 }
 
-test "a plan keeps the locked notes, and keeps the chimes apart" (clock: Clock, limit: Tight) {
+test "a plan keeps the locked notes, and keeps the chimes apart" (clock: Clock, room: Tight) {
   written = score_of(chimes_in(clock))
-  after = applied(written, make(written.tunes(), written.locks(), limit).map(line => line.card))
+  after = applied(written, make(written.tunes(), written.locks(), room).map(line => line.card))
   for index, was in written.chimes {
     now = after.chimes[index]
     expect now.locks.map(at => now.notes[at]) == was.locks.map(at => was.notes[at])

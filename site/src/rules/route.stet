@@ -1,5 +1,6 @@
-// Finds the shortest round trip through a few stops, by the method of Held and Karp. The stops are
-// numbered from 0, and the trip begins and ends at the last one, which is called home.
+// Finds a round trip through a few stops: the shortest, by the method of Held and Karp, or in
+// exact_trip.stet one of an exact length. The stops are numbered from 0, and a trip begins and ends
+// at the last one, which is called home.
 part exact_trip
 part proofs/exact_trip
 part proofs/route

@@ -34,7 +34,7 @@ test "a save is refused if its locks are off its notes or out of order, or its r
     expect json.try_decode<Score>(saved.replace("[0,1]", locks)) is none
   }
 
-  for limit in ["0", "161", "3.5"] {
-    expect json.try_decode<Score>(saved.replace("160", limit)) is none
+  for room in ["0", "161", "3.5"] {
+    expect json.try_decode<Score>(saved.replace("160", room)) is none
   }
 }

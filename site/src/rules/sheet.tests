@@ -32,7 +32,7 @@ test "the castle's sheet is its chart, with no limit or with no steps spare" {
 }
 
 test "spare steps are blank at the end, and a chime with no notes keeps its number to itself" {
-  limit: Room? = each(some(12), some(160), none)
+  room: Room? = each(some(12), some(160), none)
   chimes = [
     named("Dawn", "C D E G"),
     named("Noon", "E G A B"),
@@ -41,8 +41,8 @@ test "spare steps are blank at the end, and a chime with no notes keeps its numb
     named("Dusk", "F - C'"),
   ]
 
-  expect sheet_of(score_of(chimes, limit)) == """
-    Barrel: {limit else 9} steps
+  expect sheet_of(score_of(chimes, room)) == """
+    Barrel: {room else 9} steps
     Bell C: 4
     Bell D: 5
     Bell E: 6
@@ -109,9 +109,9 @@ fn played_from(sheet: Str) -> (Int, List<Tune>) {
 }
 
 test "a barrel that's pinned from the castle's sheet plays the castle, whatever its room" {
-  limit = each(39..=160)
-  castle = castle_with(limit)
-  expect played_from(sheet_of(castle)) == (limit, castle.tunes())
+  room = each(39..=160)
+  castle = castle_with(room)
+  expect played_from(sheet_of(castle)) == (room, castle.tunes())
 }
 
 type ShortTune = List<RestOrEitherC> where it.size <= 8
@@ -122,13 +122,13 @@ test "a barrel that's pinned from any sheet plays each chime" (few: FewTunes, ex
   times = each(1, 2)
   spelled = few.map(phrase => "{notes.spell(phrase.map(note => note))} ".repeat(times))
   var written = score_of(spelled.map(it => named("Chime", it)))
-  limit = max(steps_needed(written.tunes()) + extra % 6, 1)
-  written.room = limit
+  room = max(steps_needed(written.tunes()) + extra % 6, 1)
+  written.room = room
   pinned = barrel_for(written) catch reason {
-    expect reason == :no_pinning(limit) and limit < written.tunes().sum(it => it.size)
+    expect reason == :no_pinning(room) and room < written.tunes().sum(it => it.size)
     return
   }
 
   expect played_from(write(written.chimes, pinned))
-    == (limit, written.tunes().filter(it => not it.is_empty()))
+    == (room, written.tunes().filter(it => not it.is_empty()))
 }

@@ -14,7 +14,7 @@ import ./workshop
 data Findings { tunes: Tunes, locks: List<Locks>, suggestions: List<Suggestion> }
 
 // All that a plan depends on.
-data Problem { tunes: Tunes, locks: List<Locks>, limit: Room }
+data Problem { tunes: Tunes, locks: List<Locks>, room: Room }
 data Planned { problem: Problem, lines: List<Line> }
 
 var findings: Findings? = none
@@ -34,9 +34,8 @@ pub live suggestions: List<Suggestion>? = if @findings is some(found)
 pub live found_nothing = @findings?.suggestions.is_empty() else false
 
 // There's only something to plan for while the chimes are over.
-live problem: Problem? = if workshop.current.room is some(limit)
-    and workshop.fit is some(:over(_)) {
-  Problem { tunes: workshop.tunes, locks: workshop.locks, limit }
+live problem: Problem? = if workshop.room is some(room) and workshop.fit is some(:over(_)) {
+  Problem { tunes: workshop.tunes, locks: workshop.locks, room }
 } else {
   none
 }
@@ -66,7 +65,7 @@ task make_plan {
   @planned = Planned { problem: asked, lines }
 }
 
-fn solve(asked: Problem) -> List<Line> { plans.make(asked.tunes, asked.locks, asked.limit) }
+fn solve(asked: Problem) -> List<Line> { plans.make(asked.tunes, asked.locks, asked.room) }
 
 pub fn accept(suggestion: Suggestion) {
   if @suggestions?.has(suggestion) != true { return }

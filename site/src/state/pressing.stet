@@ -1,6 +1,6 @@
-// A press is lost if its target moves before it ends. The chart moves whenever the cards or the
-// plan change height, and at the foot of the page so do the cards. So a room that's left, or the
-// end of a search, waits for a press on either.
+// A press of the mouse or a finger is lost if its target moves before it ends. The chart moves
+// whenever the cards or the plan change height, and at the foot of the page so do the cards. So a
+// room that's left, or the end of a search, waits for a press on either.
 
 // A finger's click comes a moment after it has lifted, if at all.
 const longest_click_delay = 300ms

@@ -5,12 +5,12 @@ import ./editing
 import ./pressing
 import ./workshop
 
-pub live draft = drafts.draft(workshop.limit.map(steps => "{steps}") else "")
+pub live draft = drafts.draft(workshop.room.map(steps => "{steps}") else "")
 pub var is_refused = false
 
 // A refusal says which room stands, so it goes when Undo or another clock changes that.
 task drop_stale_refusal {
-  restart on workshop.limit
+  restart on workshop.room
 
   @is_refused = false
 }

@@ -6,6 +6,6 @@ import ./saving
 pub live current = saving.saved
 pub live tunes = @current.tunes()
 pub live locks = @current.locks()
-pub live limit = @current.room
+pub live room = @current.room
 pub live barrel = Barrel(@tunes)
-pub live fit: Fit? = @limit.map(steps => room.fit(@barrel.size(), steps))
+pub live fit: Fit? = @room.map(steps => room.fit(@barrel.size(), steps))

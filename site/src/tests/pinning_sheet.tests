@@ -150,9 +150,9 @@ test "a sheet that differs is warned of before it's copied, long after, and afte
 }
 
 test "there's no warning for a chart with blanks at its end, or when there's no sheet" {
-  (spelled, limit) = each(("C E G", "12"), ("C G C G C", "3"))
+  (spelled, room) = each(("C E G", "12"), ("C G C G C", "3"))
   tab = open_clock(daily_chimes([("12:00", spelled)]))
-  enter_room(tab, limit)
+  enter_room(tab, room)
   expect tab.is_visible(button) and not tab.is_visible(warning)
 }
 

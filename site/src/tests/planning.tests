@@ -23,9 +23,9 @@ const to_33: List<Text> = [
 ]
 
 test "there's a plan only while the chimes are over, and it's besides the cards" {
-  limit = each("", "40", "39", "38")
-  tab = open_castle_with(limit)
-  expect tab.count(css(".plan")) == (if limit == "38" { 1 } else { 0 })
+  room = each("", "40", "39", "38")
+  tab = open_castle_with(room)
+  expect tab.count(css(".plan")) == (if room == "38" { 1 } else { 0 })
   expect tab.count(css(".saving")) == 4
 }
 

@@ -2,7 +2,7 @@
 import icons { Icon }
 import ../rules/notes
 import ../rules/sharing { Arc }
-import ../state/bench
+import ../state/pinning_sheet
 import ../state/player
 import ../state/pressing
 import ../state/selection
@@ -42,14 +42,14 @@ pub view Chart() {
       <p class="muted">"Each column is one step. Chimes that share a column share its pin."</p>
       <button
         class="small"
-        aria-describedby={if bench.differs_from_chart { "sheet-differs" } else { none }}
-        on.click={bench.copy_sheet()}
+        aria-describedby={if pinning_sheet.differs_from_chart { "sheet-differs" } else { none }}
+        on.click={pinning_sheet.copy_sheet()}
       >
         <Icon name={icons.clipboard_list}/>
         "Copy pinning sheet"
       </button>
     </header>
-    if bench.differs_from_chart {
+    if pinning_sheet.differs_from_chart {
       <p class="alert warning" id="sheet-differs">
         "With this room, the pinning sheet differs from the chart. "
         "Take both the pins and the start marks from the sheet."

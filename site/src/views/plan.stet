@@ -14,7 +14,7 @@ fn apply_plan() {
 }
 
 pub view Plan() {
-  limit = workshop.current.room else return
+  room = workshop.room else return
   some(:over(excess)) = workshop.fit else return
 
   <section class="panel plan" aria-label="A plan to fit" tabindex="-1">
@@ -34,7 +34,7 @@ pub view Plan() {
           }
         </ol>
         <footer>
-          <p class="outcome">{outcome(lines[lines.size - 1].steps, limit)}</p>
+          <p class="outcome">{outcome(lines[lines.size - 1].steps, room)}</p>
           <button on.click={apply_plan()}>"Apply the plan"</button>
         </footer>
       }
@@ -63,9 +63,9 @@ view Row(line: Line, on.hear) {
   </li>
 }
 
-fn outcome(size: Size, limit: Room) -> Text {
-  "This plan leaves {steps(size)}, " + match fit(size, limit) {
-    :spare(_) => "so the chimes will fit your room of {limit}."
+fn outcome(size: Size, room: Room) -> Text {
+  "This plan leaves {steps(size)}, " + match fit(size, room) {
+    :spare(_) => "so the chimes will fit your room of {room}."
     :over(count) => "and falls {steps(count)} short. Apply it, and the next plan starts afresh."
   }
 }

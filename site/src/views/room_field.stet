@@ -27,9 +27,9 @@ pub view RoomField() {
     <p class="refusal danger" id="room-refusal" role="alert">
       if room_entry.is_refused {
         "The room must be a whole number from 1 to {max_room}, or blank. "
-        match workshop.limit {
+        match workshop.room {
           none => "There’s still no limit."
-          some(limit) => "It’s still {limit}."
+          some(room) => "It’s still {room}."
         }
       }
     </p>

@@ -4,7 +4,7 @@ import ./room_entry
 import ./sheet_message { Outcome }
 import ./workshop
 
-pub live differs_from_chart = sheet.differs_from_chart(workshop.tunes, workshop.limit)
+pub live differs_from_chart = sheet.differs_from_chart(workshop.tunes, workshop.room)
 
 pub action copy_sheet() {
   overlap if running
