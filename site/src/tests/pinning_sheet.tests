@@ -43,6 +43,38 @@ fn pins_and_starts(lines: [Text]) -> List<Text> {
   lines[1..9] + lines[9..].map(line => "{line.cut_last(',').0}")
 }
 
+test "the example in README.md runs as it's shown" {
+  tab = open_tab("/")
+  tab.click("Start from")
+  tab.click("A bare barrel")
+  for (name, notes) in [("Dawn", "C D E G"), ("Noon", "E G A B"), ("Dusk", "A B - C")] {
+    tab.click("Add a chime")
+    tab.type("Name", name)
+    tab.type("Notes", notes)
+  }
+
+  expect tab.texts(css(".totals dd")) == ["12", "7", "5"]
+  expect sheet(tab).join("\n") == """
+    Barrel: 7 steps
+    Bell C: 4
+    Bell D: 5
+    Bell E: 6
+    Bell F: none
+    Bell G: 7
+    Bell A: 1
+    Bell B: 2
+    Bell C': none
+    1. Dawn: start 4, length 4
+    2. Noon: start 6, length 4
+    3. Dusk: start 1, length 4
+    """
+
+  enter_room(tab, "6")
+  wait(1s)
+  expect tab.texts(css(".plan li :is(strong, .edit > :first-child, .after)"))
+    == ["Dawn", "Drop note 2, which is D", "Leaves 6 steps"]
+}
+
 test "the castle's sheet is its chart, with no limit or with no steps spare" {
   tab = open_tab("/")
   enter_room(tab, each("", "39"))
